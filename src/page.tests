@@ -1,0 +1,77 @@
+fn full_page(flight: Flight) -> List<u8> {
+  records = [Record { time: 5, payload: List.filled(2019, u8(flight)) }]
+  encode(Page { flight, first_sequence: 0, is_last: false, records }) else panic("it fits")
+}
+
+// Gives the bytes a right checksum, as a recorder with a bug would.
+fn resealed(take bytes: List<u8>) -> List<u8> {
+  bytes.store_le64(2040, crc.crc64(0, bytes[..2040]))
+  bytes
+}
+
+fn two_records() -> Page {
+  records = [Record { time: 0x0102, payload: "hi".bytes }, Record { time: 0x0103, payload: [] }]
+  Page { flight: 7, first_sequence: 9, is_last: true, records }
+}
+
+test "the format, worked by hand" {
+  var expected = copy "FLG1".bytes
+  expected.extend([7, 0, 0, 0, 9, 0, 0, 0, 2, 0, 1])
+  expected.extend([2, 1, 0, 0, 2, 0, 'h', 'i'])
+  expected.extend([3, 1, 0, 0, 0, 0])
+  expected.grow_to(2048, 0)
+  expected = resealed(expected)
+
+  expect encode(two_records()) == expected
+  expect decode(expected) == two_records()
+}
+
+test "decoding undoes encoding" (unsorted: Page) {
+  page = Page { ..unsorted, records: unsorted.records.sorted_by(record => record.time) }
+  fits = page.records.sum(record => 6 + record.payload.size) <= 2025
+  expect (encode(page) is not none) == fits
+  if encode(page) is some(bytes) { expect decode(bytes) == page }
+}
+
+test "a record may fill the page, and no more" {
+  expect decode(full_page(1)) is not none
+  records = [Record { time: 0, payload: List.filled(2020, u8(0)) }]
+  expect encode(Page { ..two_records(), records }) is none
+}
+
+test "a page that's torn at any byte is refused, whatever was there before" {
+  written = full_page(2)
+  for before in [full_page(1), List.filled(size, u8(0)), List.filled(size, u8(0xff))] {
+    for at in 0..size {
+      for torn in [written[..at] + before[at..], before[..at] + written[at..]] {
+        if torn != written and torn != before { expect decode(torn) is none }
+      }
+
+      expect decode(written[..at]) is none
+    }
+  }
+}
+
+test "a flipped bit in any byte is refused" {
+  for at in 0..size {
+    var bytes = full_page(1)
+    bytes[at] ^= u8(1) << (at % 8)
+    expect decode(bytes) is none
+  }
+}
+
+table Malformed | at: Int | byte: u8 {
+  other_magic   | 3       | '2'
+  no_records    | 12      | 0
+  too_many      | 13      | 9
+  unknown_flag  | 14      | 2
+  long_payload  | 20      | 8
+  time_reversed | 23      | 1
+}
+
+test "a right checksum doesn't excuse a page that breaks the format" {
+  malformed = each(Malformed.all)
+  var bytes = encode(two_records()) else panic("it fits")
+  bytes[malformed.at] = malformed.byte
+  expect decode(resealed(bytes)) is none
+}
