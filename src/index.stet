@@ -1,0 +1,91 @@
+// The index of a salvaged flight, which has an entry for each page. A flight's clock never goes
+// back, so the entries are in the order of both their sequence numbers and their times.
+import ./page { Flight, Page, Time }
+
+pub data Entry {
+  first_sequence: u32,
+  count: u16,
+  first_time: Time,
+  last_time: Time,
+  is_last: Bool,
+  checksum: u64,
+} where count >= 1, first_time <= last_time
+
+// Describes a page that was decoded from bytes with this checksum.
+pub fn Entry.of(found: Page, checksum: u64) -> Entry {
+  Entry {
+    first_sequence: found.first_sequence,
+    count: u16(found.records.size),
+    first_time: found.records[0].time,
+    last_time: found.records[found.records.size - 1].time,
+    is_last: found.is_last,
+    checksum,
+  }
+}
+
+pub fn Entry.next_sequence(self) -> Int { Int(@first_sequence) + @count }
+
+// Whether one flight could have written this page, and some time afterward the other.
+fn Entry.precedes(self, later: Entry) -> Bool {
+  not @is_last and @next_sequence() <= later.first_sequence and @last_time <= later.first_time
+}
+
+pub type Index { pub readonly flight: Flight, pub readonly entries: List<Entry> }
+  claim @entries.size >= 1
+  claim every i in 1..@entries.size { @entries[i - 1].precedes(@entries[i]) }
+
+// Two intact pages that one flight can't have written, each named by its first record.
+pub data Contradiction { earlier: u32, later: u32 }
+
+spec fn contradict(a: Entry, b: Entry) -> Bool {
+  a != b and not a.precedes(b) and not b.precedes(a)
+}
+
+// Puts a flight's pages in order, and keeps one copy of each.
+pub fn Index.of(flight: Flight, found: [Entry]) -> Index fails Contradiction {
+  require found.size >= 1
+
+  // No page is lost or made up, and it's refused exactly when there's a contradiction.
+  claim if succeeds { result.flight == flight }
+  claim if succeeds {
+    every entry in found { result.entries.has(entry) }
+  }
+
+  claim if succeeds {
+    every entry in result.entries { found.has(entry) }
+  }
+
+  claim if fails {
+    any a in found {
+      any b in found { contradict(a, b) }
+    }
+  }
+
+  var entries = List<Entry>()
+  for entry in found.sorted_by(each => each.first_sequence) {
+    if entries.last() is some(previous) {
+      if previous == entry { continue }
+      if not previous.precedes(entry) {
+        fail Contradiction { earlier: previous.first_sequence, later: entry.first_sequence }
+      }
+    }
+
+    entries.push(entry)
+  }
+
+  Index { flight, entries }
+}
+
+pub fn Index.record_count(self) -> Int { @entries.sum(entry => Int(entry.count)) }
+
+// Returns the start and the end of the run of pages that span any time from `from` to `to`.
+pub fn Index.pages_between(self, from: Time, to: Time) -> (Int, Int) {
+  claim 0 <= result.0 <= @entries.size and 0 <= result.1 <= @entries.size
+  claim every i, entry in @entries {
+    (result.0 <= i < result.1) == (from <= entry.last_time and entry.first_time <= to)
+  }
+
+  start = @entries.partition_point(entry => entry.last_time < from)
+  end = @entries.partition_point(entry => entry.first_time <= to)
+  (start, end)
+}
