@@ -1,0 +1,21 @@
+// Makes pages for the tests. Every flight has the same sequence numbers and times, so an earlier
+// flight's page fits a later flight's hole perfectly.
+import ./page { Flight, Page, Record }
+
+// Page n has records 2n and 2n + 1, at 10n and 10n + 10 ms, so neighboring pages share a time.
+pub fn recorded(flight: Flight, number: Int, is_last: Bool = false) -> List<u8> {
+  records = List.filled_by(2, i => Record {
+    time: u32(10 * (number + i)),
+    payload: "f{flight}r{2 * number + i}".bytes,
+  })
+
+  page.encode(Page { flight, first_sequence: u32(2 * number), is_last, records })
+    else panic("two short records fit")
+}
+
+// What's left when a write stops after `written` bytes.
+pub fn torn(new: [u8], before: [u8], written: Int) -> List<u8> {
+  new[..written] + before[written..]
+}
+
+pub fn erased() -> List<u8> { List.filled(page.size, u8(0xff)) }

@@ -1,0 +1,54 @@
+import system { FakeDisk }
+import ./recorder { erased, recorded, torn }
+
+with Fs, Disk, FileInfo, FileControl = FakeDisk.new()
+
+fn survey_of(log: [u8], chunk_size: ChunkSize = 5000) -> Survey {
+  Fs.files["log"] = log
+  survey(io.open("log"), 7, chunk_size)
+}
+
+fn Survey.firsts(self) -> List<u32> { @entries.map(entry => entry.first_sequence) }
+
+test "only the flight's intact pages are found" {
+  new_header_on_old_records = torn(recorded(7, 2), recorded(6, 2), 15)
+  found = survey_of(concat([
+    recorded(7, 3),
+    recorded(6, 1),
+    new_header_on_old_records,
+    erased(),
+    recorded(7, 0),
+    recorded(7, 4)[..2047],
+  ]))
+
+  expect found.firsts() == [6, 0]
+  expect found.offsets == Map.of_pairs([(u32(6), 0), (u32(0), 4 * 2048)])
+  expect found.other_flights == Map.of_pairs([(u32(6), 1)])
+  expect found.unreadable_bytes == 2048 + 2048 + 2047
+}
+
+test "an empty log has nothing in it" { expect survey_of([]) == Survey {} }
+
+test "a page is found once, wherever the edge of a chunk falls" {
+  lost = each(0, 1, 3, 2044, 2047)
+  chunk_size = each(1, 3, 2047, 2048, 2049, 4096, 1 << 20)
+  cut_short = recorded(7, 1)[..lost]
+  found = survey_of(concat([recorded(7, 0), cut_short, recorded(7, 2)]), chunk_size)
+  expect found.firsts() == [0, 4]
+  expect found.unreadable_bytes == lost
+}
+
+test "a page that lost its last byte doesn't hide the next one" {
+  var number = 0
+  while recorded(7, number)[2047] != 'F' { number += 1 }
+  found = survey_of(concat([recorded(7, number)[..2047], recorded(7, number + 1)]))
+  expect found.firsts() == [u32(2 * number), u32(2 * number + 2)]
+  expect found.unreadable_bytes == 0
+}
+
+test "a page can't be read again from a log that has shrunk" {
+  found = survey_of(concat([erased(), recorded(7, 0)]))
+  expect read_again(io.open("log"), found, found.entries[0]) == recorded(7, 0)
+  Fs.files["log"] = erased()
+  expect read_again(io.open("log"), found, found.entries[0]) fails io.Error { reason: :changed, .. }
+}
