@@ -1,5 +1,7 @@
 // The index of a salvaged flight, which has an entry for each page. A flight's clock never goes
 // back, so the entries are in the order of both their sequence numbers and their times.
+import bytes { Bytes }
+import crc
 import ./page { Flight, Page, Time }
 
 pub data Entry {
@@ -33,6 +35,8 @@ fn Entry.precedes(self, later: Entry) -> Bool {
 pub type Index { pub readonly flight: Flight, pub readonly entries: List<Entry> }
   claim @entries.size >= 1
   claim every i in 1..@entries.size { @entries[i - 1].precedes(@entries[i]) }
+
+pub Index is Bytes { is_saved = true }
 
 // Two intact pages that one flight can't have written, each named by its first record.
 pub data Contradiction { earlier: u32, later: u32 }
@@ -88,4 +92,18 @@ pub fn Index.pages_between(self, from: Time, to: Time) -> (Int, Int) {
   start = @entries.partition_point(entry => entry.last_time < from)
   end = @entries.partition_point(entry => entry.first_time <= to)
   (start, end)
+}
+
+// Returns the contents of the index's file, which ends with a checksum.
+pub fn Index.encode(self) -> List<u8> {
+  var contents = bytes.encode(self)
+  contents.put_le64(crc.crc64(0, contents))
+  contents
+}
+
+// Returns none if the file is damaged.
+pub fn Index.decode(contents: [u8]) -> Index? {
+  body = try contents.slice(0, contents.size - 8)
+  if contents.le64(body.size) != crc.crc64(0, body) { return none }
+  bytes.try_decode<Index>(body)
 }

@@ -37,3 +37,15 @@ test "the highest sequence number doesn't overflow" {
   highest = Entry { ..entry(0, 2), first_sequence: u32.max_value() }
   expect highest.next_sequence() == 4_294_967_297
 }
+
+test "an index reads back, unless its file is damaged or cut short" {
+  index = Index.of(7, [entry(0, 3), entry(8, 2, is_last: true)])
+  contents = index.encode()
+  expect Index.decode(contents) == index
+  for at in 0..contents.size {
+    var damaged = copy contents
+    damaged[at] ^= 1
+    expect Index.decode(damaged) is none
+    expect Index.decode(contents[..at]) is none
+  }
+}

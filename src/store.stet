@@ -1,0 +1,96 @@
+// A salvaged flight's folder, which has two files:
+//
+//   records.pages  the flight's intact pages, in order. They're kept byte for byte, so that the
+//                  recorder's own checksums still protect them
+//   time.index     an entry for each of those pages, in the same order
+//
+// Each file is replaced whole or not at all, and the index comes last. So a salvage is finished
+// exactly when there's an index, and after that nothing but the same salvage may write here.
+import io
+import ./index { Entry, Index }
+import ./page { Flight, Page, Record, Time }
+
+const records_name = "records.pages"
+const index_name = "time.index"
+
+pub type StoreError =
+  | unfinished
+  | damaged_index
+  | damaged_records
+  | holds_another_salvage(Flight)
+  | log_changed
+
+StoreError is Shown {
+  fn text(self) -> LogLine {
+    match self {
+      :unfinished => "the store holds no finished salvage"
+      :damaged_index => "the store's index is damaged, so salvage into a new folder"
+      :damaged_records => "the store's records are damaged, so run the salvage again"
+      :holds_another_salvage(flight) =>
+        "the store holds a different salvage, of flight {flight}, so choose a new folder"
+      :log_changed => "the log changed while it was being salvaged"
+    }
+  }
+}
+
+// Writes the store, with the bytes that `read_page` gives for each entry. Saving the same salvage
+// again rewrites both files, which mends damaged records and whatever a failed sync left.
+pub fn save(path: Path, salvaged: Index, read_page: fn(Entry) -> List<u8> fails io.Error) {
+  folder = io.Folder.open_or_create(path)
+  _lock = folder.lock()
+  if read_index(folder) is some(existing) and existing != salvaged {
+    fail StoreError.holds_another_salvage(existing.flight)
+  }
+
+  folder.save_with(
+    records_name,
+    add => for entry in salvaged.entries {
+      bytes = read_page(entry)
+      if indexed_page(salvaged.flight, entry, bytes) is none { fail StoreError.log_changed }
+      add(bytes)
+    },
+  )
+
+  folder.save(index_name, salvaged.encode())
+}
+
+// Returns none unless the bytes are the very page that the entry describes. Every page passes
+// through here on its way into the store, and again on its way out.
+fn indexed_page(flight: Flight, entry: Entry, bytes: [u8]) -> Page? {
+  claim if result is not none { page.is_whole(bytes) and page.is_of_flight(bytes, flight) }
+
+  found = try page.decode(bytes)
+  if found.flight != flight or Entry.of(found, page.stored_checksum(bytes)) != entry { return none }
+  found
+}
+
+fn read_index(folder: io.Folder) -> Index? {
+  contents = folder.read(index_name) catch io.Error { reason: :missing, .. } { return none }
+  Index.decode(contents) else fail StoreError.damaged_index
+}
+
+// A finished salvage. Readers take no lock, since its files are only ever replaced by equal ones.
+pub type Store { pub readonly index: Index, folder: io.Folder }
+
+pub fn Store.open(path: Path) -> Store {
+  folder = io.Folder.open_to_read(path) catch io.Error { reason: :missing, .. } {
+    fail StoreError.unfinished
+  }
+
+  Store { index: read_index(folder) else fail StoreError.unfinished, folder }
+}
+
+// Visits the records with a time from `from` to `to`, in order, each with its sequence number.
+pub fn Store.each_record(self, from: Time, to: Time, visit: fn(Int, Record) fails io.Error) {
+  records = @folder.open(records_name)
+  (start, end) = @index.pages_between(from, to)
+  for position in start..end {
+    bytes = records.read_exact(position * page.size, page.size) else fail StoreError.damaged_records
+    found = indexed_page(@index.flight, @index.entries[position], bytes)
+      else fail StoreError.damaged_records
+
+    for i, record in found.records {
+      if from <= record.time <= to { visit(found.first_sequence + i, record) }
+    }
+  }
+}

@@ -1,0 +1,63 @@
+import system { FakeDisk }
+import ./recorder { recorded, torn }
+
+with Fs, Disk, FileInfo, FileControl = FakeDisk.new()
+
+fn index_of(flight: Flight, numbers: [Int]) -> Index {
+  Index.of(flight, numbers.map(number => {
+    bytes = recorded(flight, number)
+    Entry.of(page.decode(bytes) else panic("it's intact"), page.stored_checksum(bytes))
+  }))
+}
+
+fn save_pages(flight: Flight, numbers: [Int]) {
+  save("store", index_of(flight, numbers), entry => recorded(flight, entry.first_sequence / 2))
+}
+
+fn payloads(from: Time = 0, to: Time = 1000) -> Text {
+  var found = List<Text>()
+  Store.open("store").each_record(from, to, (_, record) => found.push(record.payload.utf8_lossy()))
+  found.join(" ")
+}
+
+test "saved records are found by their times" {
+  save_pages(7, [3, 0, 1])
+  expect payloads() == "f7r0 f7r1 f7r2 f7r3 f7r6 f7r7"
+  expect payloads(10, 10) == "f7r1 f7r2"
+  expect payloads(21, 29) == ""
+  expect payloads(20, 30) == "f7r3 f7r6"
+}
+
+test "a finished salvage is only replaced by the same one" {
+  save_pages(7, [0, 1])
+  expect save_pages(6, [0, 1]) fails StoreError.holds_another_salvage(7)
+  expect save_pages(7, [0]) fails StoreError.holds_another_salvage(7)
+  expect save_pages(7, [1, 0]) succeeds
+  expect payloads() == "f7r0 f7r1 f7r2 f7r3"
+}
+
+test "a page that changed after the survey isn't saved" {
+  changed = each(recorded(6, 0), recorded(7, 1), torn(recorded(7, 0), recorded(6, 0), 15))
+  expect save("store", index_of(7, [0]), _ => changed) fails StoreError.log_changed
+  expect Store.open("store") fails StoreError.unfinished
+  expect io.list_names("store").is_empty()
+}
+
+test "damaged records are never returned, and the same salvage mends them" {
+  save_pages(7, [0, 1])
+  second =
+    each(List<u8>(), recorded(6, 1), recorded(7, 0), torn(recorded(7, 1), recorded(6, 1), 15))
+  io.save("store/records.pages", recorded(7, 0) + second)
+  expect payloads(0, 0) == "f7r0"
+  expect payloads() fails StoreError.damaged_records
+
+  save_pages(7, [0, 1])
+  expect payloads() == "f7r0 f7r1 f7r2 f7r3"
+}
+
+test "a damaged index is neither used nor overwritten" {
+  save_pages(7, [0])
+  io.save("store/time.index", io.read("store/time.index")[1..])
+  expect payloads() fails StoreError.damaged_index
+  expect save_pages(6, [0]) fails StoreError.damaged_index
+}
