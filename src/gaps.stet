@@ -91,3 +91,9 @@ pub fn Gaps.lines(self) -> List<Text> {
 
   lines
 }
+
+// Lists all of a flight's gaps, and says so if there are none.
+pub fn Gaps.listing(self) -> Text {
+  lines = @lines()
+  if lines.is_empty() { "no gaps\n" } else { "{lines.join("\n")}\n" }
+}

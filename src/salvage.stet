@@ -1,0 +1,60 @@
+// Salvages one flight from a log into a store.
+import io
+import ./gaps { Gaps }
+import ./index { Contradiction, Index }
+import ./page { Flight }
+import ./source { Survey }
+import ./store
+
+pub type SalvageError =
+  | log_inside_store
+  | flight_not_found(other_flights: List<Flight>)
+  | contradiction(Contradiction)
+
+SalvageError is Shown {
+  fn text(self) -> LogLine {
+    match self {
+      :log_inside_store => "the log is inside the store's folder, so choose another folder"
+      :flight_not_found([]) => "the log has no intact page of any flight"
+      :flight_not_found(others) => "the log has no intact page of that flight, only of {others}"
+      :contradiction(pages) =>
+        "the pages that begin with records {pages.earlier} and {pages.later} contradict each other"
+    }
+  }
+}
+
+// Returns a report for the technician. Nothing is written until the whole log has been surveyed.
+pub fn run(log_path: Path, flight: Flight, store_path: Path) -> Text {
+  log = io.open(log_path)
+  if io.is_within(log_path, store_path) { fail SalvageError.log_inside_store }
+
+  found = source.survey(log, flight)
+  if found.entries.is_empty() {
+    fail SalvageError.flight_not_found(found.other_flights.keys().sorted())
+  }
+
+  salvaged = Index.of(flight, found.entries) catch pages { fail SalvageError.contradiction(pages) }
+  store.save(store_path, salvaged, entry => source.read_again(log, found, entry))
+  report(found, salvaged)
+}
+
+fn report(found: Survey, salvaged: Index) -> Text {
+  records = salvaged.record_count().with_noun("record", "records")
+  var text = "flight {salvaged.flight}: salvaged {records} from {pages(salvaged.entries.size)}\n"
+  for flight in found.other_flights.keys().sorted() {
+    text += "left out: {pages(found.other_flights[flight])} of flight {flight}\n"
+  }
+
+  repeats = found.entries.size - salvaged.entries.size
+  if repeats > 0 {
+    text += "left out: {repeats.with_noun("repeated page", "repeated pages")}\n"
+  }
+
+  if found.unreadable_bytes > 0 {
+    text += "left out: {found.unreadable_bytes.with_noun("byte", "bytes")} torn or blank\n"
+  }
+
+  text + Gaps.of(salvaged).listing()
+}
+
+fn pages(count: Int) -> Text { count.with_noun("page", "pages") }
