@@ -2,26 +2,63 @@
 // wrong command line. Gaps are what's expected of a damaged log, so they aren't a failure.
 import cli
 import io
-import ./page { Flight }
+import system
+import ./gaps { Gaps }
+import ./page { Flight, Record, Time }
 import ./salvage
+import ./store { Store }
 
 // Salvages one flight's records from a damaged flight log.
 type Command =
   | salvage(log: cli.File, SalvageOptions)  // copy a flight's intact records into a new store
+  | find(store: cli.File, Period)           // print records: sequence number, time in ms, payload
+  | gaps(store: cli.File)                   // list what couldn't be salvaged
 
 data SalvageOptions {
   flight: Flight,  // the flight's number
   into: cli.File,  // the folder for the store
 }
 
+data Period {
+  from: Time = 0,              // the earliest time to print
+  to: Time = u32.max_value(),  // the latest time to print
+} where from <= to, "--from is after --to"
+
 Command is cli.Cli
 SalvageOptions is cli.Cli { flight as "--flight NUMBER", into as "--into STORE" }
+Period is cli.Cli { from as "--from MS", to as "--to MS" }
 
 fn run(command: Command) {
   match command {
     :salvage(log, options) =>
       io.write_stdout(salvage.run(log.path(), options.flight, options.into.path()))
+    :find(folder, period) => print_records(Store.open(folder.path()), period)
+    :gaps(folder) => io.write_stdout(Gaps.of(Store.open(folder.path()).index).listing())
   }
+}
+
+// Also warns of the gaps in the period, so that lost records aren't mistaken for silence.
+fn print_records(salvaged: Store, period: Period) {
+  io.with_stdout(add => {
+    salvaged.each_record(period.from, period.to, (sequence, record) => {
+      add(record_line(sequence, record))
+    })
+  })
+
+  for line in Gaps.of(salvaged.index).between(period.from, period.to).lines() {
+    Log.line("{system.unquoted_line(line)}")
+  }
+}
+
+// A payload may hold any bytes, so those that aren't plain to see are written as \xNN.
+fn record_line(sequence: Int, record: Record) -> Text {
+  var line = "{sequence} {record.time} "
+  for byte in record.payload {
+    if byte is ' '..='~' and byte != '\\' { line.push(byte) } else { line.add("\\x{byte.hex(2)}") }
+  }
+
+  line.push('\n')
+  line
 }
 
 fn main() -> u8 {

@@ -80,3 +80,120 @@ test "a log that has the name of a store's file isn't overwritten" with scenario
     expect read_file_bytes("store/records.pages") == damaged_log()
   })
 }
+
+test "gaps and find answer from the store alone" with scenarios {
+  with_log(damaged_log(), () => {
+    expect run_command(salvage_7).exit_code == 0
+    write_file("log", "")
+
+    expect run_command("gaps store") == CommandResult { stdout: damaged_gaps }
+    expect run_command("find store") == CommandResult {
+      stdout: "2 10 f7r2\n3 20 f7r3\n6 30 f7r6\n7 40 f7r7\n10 50 f7r10\n11 60 f7r11\n",
+      stderr: damaged_gaps,
+    }
+
+    expect run_command("find store --from 21 --to 29")
+      == CommandResult { stderr: "missing: records 4 to 5, between 20 ms and 30 ms\n" }
+    expect run_command("find store --from 31 --to 39") == CommandResult {}
+    expect run_command("find store --from 2 --to 1").exit_code == 2
+  })
+}
+
+test "a store with no index answers nothing" with scenarios {
+  with_log([], () => {
+    expect run_command("gaps store") == failure("the store holds no finished salvage")
+    write_file("store/records.pages", recorded(7, 0))
+    expect run_command("find store") == failure("the store holds no finished salvage")
+  })
+}
+
+test "a payload can't break its line or control the terminal" {
+  record = Record { time: 5, payload: ['a', ' ', '~', '\n', '\\', 0x1b, 0x7f, 0xff] }
+  expect record_line(3, record) == `3 5 a ~\x0a\x5c\x1b\x7f\xff` + "\n"
+}
+
+// What became of one of flight 7's pages.
+type Fate = intact | repeated | dropped | blank | leftover | torn_at(Cut) | cut_at(Cut)
+type Cut = Int where 5 <= it <= 2040
+type Fates = List<Fate> where 1 <= it.size <= 8
+
+// Builds flight 7's log, with the pages starting at any place in it.
+fn log_with(fates: Fates, landed: Bool, rotation: u8) -> List<u8> {
+  var slots = List<List<u8>>()
+  for number, fate in fates {
+    is_last = number == fates.size - 1
+    (new, before) = (recorded(7, number, is_last and landed), recorded(6, number, is_last))
+    slots.push(match fate {
+      :intact => new
+      :repeated => new + new
+      :dropped => []
+      :blank => erased()
+      :leftover => before
+      :torn_at(written) => torn(new, before, written)
+      :cut_at(kept) => new[..kept]
+    })
+  }
+
+  first = Int(rotation) % slots.size
+  concat([slots[first..].join([]), slots[..first].join([])])
+}
+
+// The model knows what happened to each page, and never looks at the log's bytes.
+fn survives(fates: Fates, number: Int) -> Bool { fates.get(number) is some(:intact | :repeated) }
+
+fn model_records(fates: Fates, from: Int, to: Int) -> Text {
+  var text = ""
+  for sequence in 0..2 * fates.size {
+    time = 10 * ((sequence + 1) / 2)
+    if survives(fates, sequence / 2) and from <= time <= to {
+      text += "{sequence} {time} f7r{sequence}\n"
+    }
+  }
+
+  text
+}
+
+fn model_gaps(fates: Fates, landed: Bool, from: Int, to: Int) -> Text {
+  var text = ""
+  for start in 0..=fates.size {
+    if survives(fates, start) or (start > 0 and not survives(fates, start - 1)) { continue }
+    var end = start
+    while end < fates.size and not survives(fates, end) { end += 1 }
+
+    if end < fates.size {
+      if (from > 10 * end) or (to < 10 * start) { continue }
+      text += "missing: records {2 * start} to {2 * end - 1}, "
+      text += "between {10 * start} ms and {10 * end} ms\n"
+    } else if (start < fates.size or not landed) and to >= 10 * start {
+      text += "ending unconfirmed: any records from {2 * start} on, from {10 * start} ms\n"
+    }
+  }
+
+  text
+}
+
+type NearbyTime = Int where 0 <= it <= 90
+
+test "any mix of damage gives what the model says" (
+  fates: Fates,
+  landed: Bool,
+  rotation: u8,
+  from: NearbyTime,
+  length: NearbyTime,
+) with scenarios {
+  with_log(log_with(fates, landed, rotation), () => {
+    has_survivor = fates.any(fate => fate is :intact | :repeated)
+    expect run_command(salvage_7).exit_code == if has_survivor { 0 } else { 1 }
+    if not has_survivor { return }
+
+    all_gaps = model_gaps(fates, landed, 0, 1000)
+    expect run_command("gaps store").stdout == if all_gaps == "" { "no gaps\n" } else { all_gaps }
+    expect run_command("find store").stdout == model_records(fates, 0, 1000)
+
+    to = from + length
+    expect run_command("find store --from {from} --to {to}") == CommandResult {
+      stdout: model_records(fates, from, to),
+      stderr: model_gaps(fates, landed, from, to),
+    }
+  })
+}
