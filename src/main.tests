@@ -1,5 +1,10 @@
 // These tests run the real main on a simulated machine.
-import server/scenarios { CommandResult, read_file_bytes, run_command, write_file }
+import io
+import sim
+import server/scenarios {
+  CommandResult, check_all_or_nothing, check_concurrent, main_host, read_file_bytes, run_command,
+  write_file,
+}
 import ./recorder { erased, recorded, torn }
 
 const salvage_7 = "salvage log --flight 7 --into store"
@@ -194,6 +199,79 @@ test "any mix of damage gives what the model says" (
     expect run_command("find store --from {from} --to {to}") == CommandResult {
       stdout: model_records(fates, from, to),
       stderr: model_gaps(fates, landed, from, to),
+    }
+  })
+}
+
+const lookups: List<Text> = ["find store", "gaps store"]
+
+test "whatever fails, the store is whole or unfinished, and a rerun finishes it" with scenarios {
+  with_log(damaged_log(), () => check_all_or_nothing(salvage_7, reads: lookups))
+}
+
+fn store_files(folder: Str) -> List<(Text, List<u8>)> {
+  main_host().run_function(() => {
+    io.list_names("./{folder}").map(name => (name, io.read("./{folder}/{name}")))
+  })
+}
+
+// What the folder held before the salvage that's interrupted.
+type Before = nothing | same_salvage | other_flights_records
+
+test "the index never points to a missing record, and a rerun gives the same files" with scenarios {
+  before = each(Before.all)
+  with_log(damaged_log(), () => {
+    expect run_command("salvage log --flight 7 --into reference").exit_code == 0
+    whole = run_command("find reference")
+    match before {
+      :nothing => {}
+      :same_salvage => expect run_command(salvage_7).exit_code == 0
+      :other_flights_records => write_file("store/records.pages", recorded(6, 2))
+    }
+
+    interrupted = simulate(() => run_command(salvage_7))
+
+    has_index = read_file_bytes("store/time.index") is not none
+    if interrupted.exit_code == 0 or before == :same_salvage { expect has_index }
+    expect run_command("find store")
+      == if has_index { whole } else { failure("the store holds no finished salvage") }
+
+    expect run_command(salvage_7).exit_code == 0
+    expect store_files("store") == store_files("reference")
+    expect read_file_bytes("log") == damaged_log()
+  })
+}
+
+table Concurrent | arguments: Str {
+  flight_7       | "salvage log --flight 7 --into store"
+  flight_6       | "salvage log --flight 6 --into store"
+  find           | "find store"
+}
+
+test "two commands at once act as if one ran after the other" with scenarios {
+  (first, second) = (each(Concurrent.all), each(Concurrent.all))
+  with_log(damaged_log(), () => {
+    check_concurrent(first.arguments, second.arguments, reads: lookups)
+  })
+}
+
+test "a log that's replaced during the salvage puts no wrong record in the store" with scenarios {
+  with_log(concat([recorded(7, 0), recorded(7, 1)]), () => {
+    operation = each(1..=60)
+    (salvaged, replaced) = sim.pause_at_file_operation(
+      operation,
+      1m,
+      () => run_command(salvage_7),
+      _ => main_host().run_function(() => io.open_to_write("log").write_at(2048, recorded(6, 1))),
+    )
+
+    if operation == 60 { expect replaced is none }  // So no operation was left out.
+
+    found = run_command("find store").stdout
+    if salvaged.exit_code == 0 {
+      expect found is "0 0 f7r0\n1 10 f7r1\n" | "0 0 f7r0\n1 10 f7r1\n2 10 f7r2\n3 20 f7r3\n"
+    } else {
+      expect salvaged == failure("the log changed while it was being salvaged") and found == ""
     }
   })
 }
