@@ -25,6 +25,11 @@ SalvageError is Shown {
 
 // Returns a report for the technician. Nothing is written until the whole log has been surveyed.
 pub fn run(log_path: Path, flight: Flight, store_path: Path) -> Text {
+  // The log is only read, and the store that's written doesn't contain it.
+  claim never uses files except [files.read, store.save]
+  claim before store.save(folder, _, _) { io.is_within(log_path, folder) returned false }
+  claim before store.save(_, saved, _) { saved.flight == flight }
+
   log = io.open(log_path)
   if io.is_within(log_path, store_path) { fail SalvageError.log_inside_store }
 

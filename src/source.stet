@@ -57,6 +57,8 @@ fn each_candidate(log: io.File, chunk_size: ChunkSize, visit: fn(Int, [u8])) -> 
 
 // Reads a page that the survey found.
 pub fn read_again(log: io.File, found: Survey, entry: Entry) -> List<u8> {
+  claim never uses files except [files.read]
+
   offset = found.offsets.get(entry.first_sequence) else panic("the entry came from this survey")
   log.read_exact(offset, page.size) else fail log.error(:changed)
 }

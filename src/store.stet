@@ -36,6 +36,27 @@ StoreError is Shown {
 // Writes the store, with the bytes that `read_page` gives for each entry. Saving the same salvage
 // again rewrites both files, which mends damaged records and whatever a failed sync left.
 pub fn save(path: Path, salvaged: Index, read_page: fn(Entry) -> List<u8> fails io.Error) {
+  // The index is written only once the records are safely on the disk.
+  claim before io.Folder.save(_, name, _, _, _) {
+    name == index_name and io.Folder.save_with(path: records_name, durable: true) returned _
+  }
+
+  // Nothing is written over a different salvage.
+  claim before io.Folder.save_with(_, name, _, _, _) {
+    name == records_name
+      and any read_index(_) returned existing { existing is none or existing == salvaged }
+  }
+
+  // It changes files in no other way.
+  claim never uses files except [
+    files.read,
+    io.Folder.open_or_create,
+    io.Folder.lock,
+    io.Folder.save_with,
+    io.Folder.save,
+    read_page,
+  ]
+
   folder = io.Folder.open_or_create(path)
   _lock = folder.lock()
   if read_index(folder) is some(existing) and existing != salvaged {
