@@ -6,6 +6,7 @@ import system
 import ./gaps { Gaps }
 import ./page { Flight, Record, Time }
 import ./salvage
+import ./sample
 import ./store { Store }
 
 // Salvages one flight's records from a damaged flight log.
@@ -13,6 +14,7 @@ type Command =
   | salvage(log: cli.File, SalvageOptions)  // copy a flight's intact records into a new store
   | find(store: cli.File, Period)           // print records: sequence number, time in ms, payload
   | gaps(store: cli.File)                   // list what couldn't be salvaged
+  | sample(SampleOptions)                   // make up a damaged log to try this on
 
 data SalvageOptions {
   flight: Flight,  // the flight's number
@@ -24,9 +26,16 @@ data Period {
   to: Time = u32.max_value(),  // the latest time to print
 } where from <= to, "--from is after --to"
 
+data SampleOptions {
+  out: cli.File,                 // a name that isn't taken
+  pages: sample.PageCount = 64,  // how many pages the recorder holds
+  seed: Int = 1,                 // chooses the damage
+}
+
 Command is cli.Cli
 SalvageOptions is cli.Cli { flight as "--flight NUMBER", into as "--into STORE" }
 Period is cli.Cli { from as "--from MS", to as "--to MS" }
+SampleOptions is cli.Cli { out as "--out LOG" }
 
 fn run(command: Command) {
   match command {
@@ -34,6 +43,8 @@ fn run(command: Command) {
       io.write_stdout(salvage.run(log.path(), options.flight, options.into.path()))
     :find(folder, period) => print_records(Store.open(folder.path()), period)
     :gaps(folder) => io.write_stdout(Gaps.of(Store.open(folder.path()).index).listing())
+    :sample(options) =>
+      io.write_stdout(sample.write(options.out.path(), options.pages, options.seed))
   }
 }
 

@@ -275,3 +275,19 @@ test "a log that's replaced during the salvage puts no wrong record in the store
     }
   })
 }
+
+test "a salvage finds as many records as a sample says are intact" (seed: Int) with scenarios {
+  with_log([], () => {
+    intact = run_command("sample --out made --pages 24 --seed {seed}").stdout.split(' ').get(4)
+    expect run_command("salvage made --flight 7 --into store").exit_code == 0
+    found = run_command("find store").stdout.lines().map(line => Text(line))
+    expect intact == "{found.size}" and found.all(line => line.contains(" flight=7 "))
+  })
+}
+
+test "a sample never overwrites a log" with scenarios {
+  with_log(damaged_log(), () => {
+    expect run_command("sample --out log").exit_code == 1
+    expect read_file_bytes("log") == damaged_log()
+  })
+}
