@@ -27,3 +27,34 @@ expect_exit 2 "$PROGRAM" salvage log
 
 expect_exit 0 "$PROGRAM" --help
 expect_text out usage
+
+expect_exit 0 "$PROGRAM" sample --out crash.log
+cp crash.log original
+expect_exit 0 "$PROGRAM" salvage crash.log --flight 7 --into flight7
+expect_text out 'ending unconfirmed'
+expect_exit 0 "$PROGRAM" find flight7 --from 2500 --to 2500
+expect_text out '125 2500 flight=7 record=125 '
+
+# No link leads a write to the log.
+mkdir hard soft inner
+ln crash.log hard/records.pages
+expect_exit 0 "$PROGRAM" salvage crash.log --flight 7 --into hard
+diff -r flight7 hard
+
+ln -s ../crash.log soft/records.pages
+expect_exit 1 "$PROGRAM" salvage crash.log --flight 7 --into soft
+
+ln -s crash.log alias
+expect_exit 1 "$PROGRAM" salvage crash.log --flight 7 --into alias
+cmp crash.log original
+
+cp original inner/records.pages
+ln -s inner/records.pages outer.log
+expect_exit 1 "$PROGRAM" salvage outer.log --flight 7 --into inner
+expect_text err "inside the store's folder"
+cmp inner/records.pages original
+
+# The slowest kind of log, where a page seems to begin every four bytes.
+yes FLG1 | tr -d '\n' | head -c 4000000 | cat - original > noisy.log
+expect_exit 0 "$PROGRAM" salvage noisy.log --flight 7 --into noisy
+diff -r flight7 noisy
