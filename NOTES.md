@@ -17,3 +17,20 @@
 5. Whenever the salvage is killed, the index never points to a record that isn't there.
 6. Running it again gives the same result as a salvage that was never interrupted.
 7. A finished salvage is never replaced by a different one.
+
+## Other rules
+- A flight with no intact page is a failure and makes no store, since its number may be a typo. The
+  message names the flights that the log does have.
+- Any flight in the log can be named, and not only the latest.
+- Pages may be in any order and at any byte offset. Identical copies of a page count once.
+- A page with a right checksum that breaks the format is treated as torn.
+- The log has to be a file that can be read at any offset, so a pipe is refused.
+- The store's folder is made if it's missing. It can't contain the log, its two files can't be
+  symbolic links, and other files in it are left alone.
+- A second salvage into the same folder waits for the first.
+- Damage to a store fails the lookup that meets it, possibly after some records were printed. The
+  same salvage mends damaged records. A damaged index takes a new folder, because nothing then says
+  whose salvage would be overwritten.
+- `--from` and `--to` are both included. A gap includes the times of the records on either side.
+- `find` prints a backslash, and any byte that isn't printable ASCII, as `\xNN`.
+- `sample` never overwrites a file.
