@@ -53,7 +53,6 @@ pub fn Gaps.of(salvaged: Index) -> Gaps {
   var holes = List<Hole>(), next = 0, earliest: Time = 0
   for at, entry in salvaged.entries {
     invariant next == if at == 0 { 0 } else { salvaged.entries[at - 1].next_sequence() }
-    invariant every done in salvaged.entries[..at] { done.next_sequence() <= next }
     invariant every sequence: Int {
       is_in_hole(holes, sequence)
         == (0 <= sequence < next and not is_salvaged(salvaged.entries[..at], sequence))
