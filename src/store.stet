@@ -68,11 +68,19 @@ pub fn save(path: Path, salvaged: Index, read_page: fn(Entry) -> List<u8> fails 
     add => for entry in salvaged.entries {
       bytes = read_page(entry)
       if indexed_page(salvaged.flight, entry, bytes) is none { fail StoreError.log_changed }
-      add(bytes)
+      add_page(add, bytes, salvaged.flight)
     },
   )
 
   folder.save(index_name, salvaged.encode())
+}
+
+// The way into the records file. Code that could pass it a torn page, or another flight's, fails
+// its proof.
+fn add_page(add: fn([u8]) fails io.Error, bytes: [u8], flight: Flight) {
+  proved require page.is_whole(bytes) and page.is_of_flight(bytes, flight)
+
+  add(bytes)
 }
 
 // Returns none unless the bytes are the very page that the entry describes. Every page passes
