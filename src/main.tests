@@ -291,3 +291,16 @@ test "a sample never overwrites a log" with scenarios {
     expect read_file_bytes("log") == damaged_log()
   })
 }
+
+test "a damaged store says how to mend it" with scenarios {
+  with_log(damaged_log(), () => {
+    expect run_command(salvage_7).exit_code == 0
+    write_file("store/records.pages", erased())
+    expect run_command("find store")
+      == failure("the store's records are damaged, so run the salvage again")
+
+    write_file("store/time.index", erased())
+    expect run_command("gaps store")
+      == failure("the store's index is damaged, so salvage into a new folder")
+  })
+}

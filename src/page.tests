@@ -75,3 +75,9 @@ test "a right checksum doesn't excuse a page that breaks the format" {
   bytes[malformed.at] = malformed.byte
   expect decode(resealed(bytes)) is none
 }
+
+test "a full page can't claim one more record" {
+  var bytes = full_page(1)
+  bytes[12] = 2
+  expect decode(resealed(bytes)) is none
+}
