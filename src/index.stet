@@ -42,7 +42,15 @@ pub Index is Bytes { is_saved = true }
 pub data Contradiction { earlier: u32, later: u32 }
 
 spec fn contradict(a: Entry, b: Entry) -> Bool {
-  a != b and not a.precedes(b) and not b.precedes(a)
+  a != b and not may_follow(a, b) and not may_follow(b, a)
+}
+
+// The format's rules: sequence numbers rise, time never goes back, and the closing page is the
+// last.
+spec fn may_follow(later: Entry, earlier: Entry) -> Bool {
+  later.first_sequence > earlier.first_sequence + earlier.count - 1
+    and later.first_time >= earlier.last_time
+    and not earlier.is_last
 }
 
 // Puts a flight's pages in order, and keeps one copy of each.
@@ -65,6 +73,12 @@ pub fn Index.of(flight: Flight, found: [Entry]) -> Index fails Contradiction {
     }
   }
 
+  claim if succeeds {
+    every a in found {
+      every b in found { not contradict(a, b) }
+    }
+  }
+
   var entries = List<Entry>()
   for entry in found.sorted_by(each => each.first_sequence) {
     if entries.last() is some(previous) {
@@ -75,6 +89,11 @@ pub fn Index.of(flight: Flight, found: [Entry]) -> Index fails Contradiction {
     }
 
     entries.push(entry)
+  }
+
+  // The order between neighbors carries over to any two pages.
+  prove every j in 0..entries.size {
+    every i in 0..j { may_follow(entries[j], entries[i]) }
   }
 
   Index { flight, entries }
