@@ -5,7 +5,7 @@ import server/scenarios {
   CommandResult, check_all_or_nothing, check_concurrent, main_host, read_file_bytes, run_command,
   write_file,
 }
-import ./recorder { erased, recorded, torn }
+import ./recorder { erased, recorded, torn, with_other_payload }
 
 const salvage_7 = "salvage log --flight 7 --into store"
 
@@ -75,6 +75,26 @@ test "a salvage that's refused makes no store" with scenarios {
     expect run_command(salvage_7)
       == failure("the pages that begin with records 0 and 2 contradict each other")
     expect read_file_bytes("store/records.pages") is none
+  })
+}
+
+test "pages that differ only in a payload contradict each other" with scenarios {
+  with_log(concat([recorded(7, 0), recorded(7, 1), with_other_payload(7, 1)]), () => {
+    expect run_command(salvage_7)
+      == failure("the pages that begin with records 2 and 2 contradict each other")
+    expect read_file_bytes("store/records.pages") is none
+  })
+}
+
+test "a salvage isn't replaced by one that differs only in a payload" with scenarios {
+  with_log(concat([recorded(7, 0), recorded(7, 1)]), () => {
+    expect run_command(salvage_7).exit_code == 0
+    finished = store_files("store")
+
+    write_file("log", concat([recorded(7, 0), with_other_payload(7, 1)]))
+    expect run_command(salvage_7)
+      == failure("the store holds a different salvage, of flight 7, so choose a new folder")
+    expect store_files("store") == finished
   })
 }
 

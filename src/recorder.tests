@@ -13,6 +13,14 @@ pub fn recorded(flight: Flight, number: Int, is_last: Bool = false) -> List<u8> 
     else panic("two short records fit")
 }
 
+// An intact page that differs from `recorded(flight, number)` in one byte of a payload, and so in
+// its checksum, but in nothing else.
+pub fn with_other_payload(flight: Flight, number: Int) -> List<u8> {
+  var other = page.decode(recorded(flight, number)) else panic("it's intact")
+  other.records[1].payload[0] = 'g'
+  page.encode(other) else panic("it's no longer than it was")
+}
+
 // What's left when a write stops after `written` bytes.
 pub fn torn(new: [u8], before: [u8], written: Int) -> List<u8> {
   new[..written] + before[written..]

@@ -1,5 +1,5 @@
 import system { FakeDisk }
-import ./recorder { recorded, torn }
+import ./recorder { recorded, torn, with_other_payload }
 
 with Fs, Disk, FileInfo, FileControl = FakeDisk.new()
 
@@ -37,7 +37,13 @@ test "a finished salvage is only replaced by the same one" {
 }
 
 test "a page that changed after the survey isn't saved" {
-  changed = each(recorded(6, 0), recorded(7, 1), torn(recorded(7, 0), recorded(6, 0), 15))
+  changed = each(
+    recorded(6, 0),
+    recorded(7, 1),
+    torn(recorded(7, 0), recorded(6, 0), 15),
+    with_other_payload(7, 0),
+  )
+
   expect save("store", index_of(7, [0]), _ => changed) fails StoreError.log_changed
   expect Store.open("store") fails StoreError.unfinished
   expect io.list_names("store").is_empty()
@@ -45,8 +51,14 @@ test "a page that changed after the survey isn't saved" {
 
 test "damaged records are never returned, and the same salvage mends them" {
   save_pages(7, [0, 1])
-  second =
-    each(List<u8>(), recorded(6, 1), recorded(7, 0), torn(recorded(7, 1), recorded(6, 1), 15))
+  second = each(
+    List<u8>(),
+    recorded(6, 1),
+    recorded(7, 0),
+    torn(recorded(7, 1), recorded(6, 1), 15),
+    with_other_payload(7, 1),
+  )
+
   io.save("store/records.pages", recorded(7, 0) + second)
   expect payloads(0, 0) == "f7r0"
   expect payloads() fails StoreError.damaged_records
