@@ -5,7 +5,8 @@ import server/scenarios {
   CommandResult, check_all_or_nothing, check_concurrent, main_host, read_file_bytes, run_command,
   write_file,
 }
-import ./recorder { erased, recorded, torn, with_other_payload }
+import ./flights { Crash, Plan }
+import ./recorder { Fate, erased, left_in_log, recorded, torn, with_other_payload }
 
 const salvage_7 = "salvage log --flight 7 --into store"
 
@@ -137,9 +138,6 @@ test "a payload can't break its line or control the terminal" {
   expect record_line(3, record) == `3 5 a ~\x0a\x5c\x1b\x7f\xff` + "\n"
 }
 
-// What became of one of flight 7's pages.
-type Fate = intact | repeated | dropped | blank | leftover | torn_at(Cut) | cut_at(Cut)
-type Cut = Int where 5 <= it <= 2040
 type Fates = List<Fate> where 1 <= it.size <= 8
 
 // Builds flight 7's log, with the pages starting at any place in it.
@@ -148,15 +146,7 @@ fn log_with(fates: Fates, landed: Bool, rotation: u8) -> List<u8> {
   for number, fate in fates {
     is_last = number == fates.size - 1
     (new, before) = (recorded(7, number, is_last and landed), recorded(6, number, is_last))
-    slots.push(match fate {
-      :intact => new
-      :repeated => new + new
-      :dropped => []
-      :blank => erased()
-      :leftover => before
-      :torn_at(written) => torn(new, before, written)
-      :cut_at(kept) => new[..kept]
-    })
+    slots.push(left_in_log(fate, new, before))
   }
 
   first = Int(rotation) % slots.size
@@ -221,6 +211,55 @@ test "any mix of damage gives what the model says" (
       stderr: model_gaps(fates, landed, from, to),
     }
   })
+}
+
+// Salvages the log, and compares the store and each of the lookups with the model.
+fn expect_salvage_of(crash: Crash, periods: [(Int, Int)]) {
+  with_log(crash.log, () => {
+    salvaged = run_command(salvage_7)
+    expect salvaged.exit_code == if crash.survivors.is_empty() { 1 } else { 0 }
+    if crash.survivors.is_empty() { return }
+
+    all_gaps = if crash.gaps() == "" { "no gaps\n" } else { crash.gaps() }
+    expect salvaged.stdout.starts_with("flight 7: salvaged {crash.survivors.size.with_commas()} ")
+    expect salvaged.stdout.ends_with("\n{all_gaps}")
+    expect read_file_bytes("store/records.pages") == crash.intact_pages.join([])
+    expect run_command("gaps store") == CommandResult { stdout: all_gaps }
+    expect run_command("find store")
+      == CommandResult { stdout: crash.records(), stderr: crash.gaps() }
+
+    for (from, to) in periods {
+      expect run_command("find store --from {from} --to {to}")
+        == CommandResult { stdout: crash.records(from, to), stderr: crash.gaps(from, to) }
+    }
+  })
+}
+
+test "pages of any shape go from the log through to find" (plan: Plan) with scenarios {
+  crash = plan.crash()
+  (a, b) = (sim.one_of(crash.edges()), sim.one_of(crash.edges()))
+  expect_salvage_of(crash, [(a, a), (min(a, b), max(a, b))])
+}
+
+test "the most extreme pages go from the log through to find" with scenarios {
+  plan = Plan {
+    pages: [
+      (:few([(:tie, [])]), :intact),
+      (:crowded(:tie), :intact),
+      (:few([(:next, "a".bytes), (:tie, []), (:next, []), (:tie, "b".bytes)]), :repeated),
+      (:one_long(:tie), :intact),
+      (:crowded(:next), :leftover),
+      (:few([(:leap, [0, 0xff]), (:to_highest, [])]), :intact),
+      (:crowded(:tie), :intact),
+    ],
+    landed: each(false, true),
+    ends_at_highest_sequence: each(false, true),
+    shuffle: 1,
+  }
+
+  crash = plan.crash()
+  expect crash.survivors.size == 682 and crash.survivors[681].time == u32.max_value()
+  expect_salvage_of(crash, crash.edges().map(time => (time, time)))
 }
 
 const lookups: List<Text> = ["find store", "gaps store"]

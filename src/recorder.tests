@@ -27,3 +27,20 @@ pub fn torn(new: [u8], before: [u8], written: Int) -> List<u8> {
 }
 
 pub fn erased() -> List<u8> { List.filled(page.size, u8(0xff)) }
+
+// What became of a page that the flight wrote.
+pub type Fate = intact | repeated | dropped | blank | leftover | torn_at(Cut) | cut_at(Cut)
+pub type Cut = Int where 5 <= it <= 2040
+
+// What the log has where `new` was written over `before`.
+pub fn left_in_log(fate: Fate, new: [u8], before: [u8]) -> List<u8> {
+  match fate {
+    :intact => new
+    :repeated => new + new
+    :dropped => []
+    :blank => erased()
+    :leftover => before
+    :torn_at(written) => torn(new, before, written)
+    :cut_at(kept) => new[..kept]
+  }
+}

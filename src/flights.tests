@@ -1,0 +1,126 @@
+// Makes up flights with pages of every shape, and says what a salvage should find of them. The
+// model knows what became of each record, and never looks at a page's bytes or at an index.
+import codec
+import random
+import ./page { Page, Record }
+import ./recorder { Fate, left_in_log }
+
+const highest = 4_294_967_295
+
+// How the clock moves between two records. It stops at its highest time.
+pub type Tick = tie | next | leap | to_highest
+
+type Payload = List<u8> where it.size <= 12
+type FewRecords = List<(Tick, Payload)> where 1 <= it.size <= 4
+
+pub type Shape =
+  | few(FewRecords)
+  | one_long(Tick)  // One record fills the page.
+  | crowded(Tick)   // As many records as there can be fill the page.
+
+type Pages = List<(Shape, Fate)> where 1 <= it.size <= 8
+
+pub data Plan {
+  pages: Pages,
+  landed: Bool,
+  ends_at_highest_sequence: Bool,  // If so, all the records before these pages were lost.
+  shuffle: Int,
+}
+
+fn Shape.records(self) -> List<(Tick, List<u8>)> {
+  match self {
+    :few(records) => records.map(((tick, payload)) => (tick, List<u8>() + payload))
+    :one_long(tick) => [(tick, List.filled_by(2019, i => u8.wrap(i)))]
+    :crowded(tick) =>
+      List.filled_by(337, i => (tick, List.filled(if i < 3 { 1 } else { 0 }, u8('c'))))
+  }
+}
+
+fn Tick.after(self, time: Int) -> u32 {
+  step = match self {
+    :tie => 0
+    :next => 1
+    :leap => 900_000_000
+    :to_highest => highest
+  }
+
+  u32(min(time + step, highest))
+}
+
+pub data Survivor { sequence: Int, time: Int, payload: List<u8> }
+
+pub data Crash {
+  log: List<u8> = [],
+  intact_pages: List<List<u8>> = [],
+  survivors: List<Survivor> = [],
+  is_closed: Bool = false,  // The closing page survived.
+}
+
+pub fn Plan.crash(self) -> Crash {
+  total = @pages.sum(((shape, _)) => shape.records().size)
+  var sequence = if @ends_at_highest_sequence { highest + 1 - total } else { 0 }
+  var crash = Crash {}, slots = List<List<u8>>(), time: u32 = 0
+  for number, (shape, fate) in @pages {
+    survives = fate is :intact | :repeated
+    var records = List<Record>()
+    for i, (tick, payload) in shape.records() {
+      time = tick.after(time)
+      records.push(Record { time, payload })
+      if survives {
+        crash.survivors.push(Survivor { sequence: sequence + i, time, payload })
+      }
+    }
+
+    is_last = @landed and number == @pages.size - 1
+    written = Page { flight: 7, first_sequence: u32(sequence), is_last, records }
+    new = page.encode(written) else panic("it fits")
+    before = page.encode(Page { ..written, flight: 6 }) else panic("it fits")
+    slots.push(left_in_log(fate, new, before))
+    if survives { crash.intact_pages.push(new) }
+    crash.is_closed = is_last and survives
+    sequence += records.size
+  }
+
+  var rng = random.new(@shuffle)
+  rng.shuffle(edit slots)
+  crash.log = slots.join([])
+  crash
+}
+
+// The times at which a lookup's answer may change.
+pub fn Crash.edges(self) -> List<Int> {
+  near = @survivors.flat_map(record => [record.time - 1, record.time, record.time + 1].map(t => t))
+  Set.of(near.filter(time => 0 <= time <= highest) + [0, highest]).keys()
+}
+
+pub fn Crash.records(self, from: Int = 0, to: Int = highest) -> Text {
+  var text = ""
+  for record in @survivors {
+    if record.time < from or record.time > to { continue }
+    shown = record.payload.map(byte => {
+      if byte < 32 or byte > 126 or byte == 92 { "\\x{codec.hex([byte])}" } else { "{Char(byte)}" }
+    })
+
+    text += "{record.sequence} {record.time} {shown.join("")}\n"
+  }
+
+  text
+}
+
+pub fn Crash.gaps(self, from: Int = 0, to: Int = highest) -> Text {
+  var text = "", expected = 0, time = 0
+  for record in @survivors {
+    if record.sequence != expected and time <= to and record.time >= from {
+      text += "missing: records {expected} to {record.sequence - 1}, "
+      text += "between {time} ms and {record.time} ms\n"
+    }
+
+    (expected, time) = (record.sequence + 1, record.time)
+  }
+
+  if not @is_closed and time <= to {
+    text += "ending unconfirmed: any records from {expected} on, from {time} ms\n"
+  }
+
+  text
+}
