@@ -6,7 +6,7 @@ import server/scenarios {
   write_file,
 }
 import ./flights { Crash, Plan }
-import ./recorder { Fate, erased, left_in_log, recorded, torn, with_other_payload }
+import ./recorder { Fate, erased, left_in_log, recorded, resealed, torn, with_other_payload }
 
 const salvage_7 = "salvage log --flight 7 --into store"
 
@@ -58,6 +58,16 @@ test "a salvage keeps the flight's intact pages, and reports the rest" with scen
 test "a flight that's whole has no gaps" with scenarios {
   with_log(concat([recorded(7, 0), recorded(7, 1, is_last: true)]), () => {
     expect run_command(salvage_7).stdout == "flight 7: salvaged 4 records from 2 pages\nno gaps\n"
+  })
+}
+
+test "a closing page that understates its count doesn't hide its other records" with scenarios {
+  var closing = recorded(7, 1, is_last: true)
+  closing[12] = 1
+  with_log(concat([recorded(7, 0), resealed(closing)]), () => {
+    expect run_command(salvage_7).exit_code == 0
+    expect run_command("gaps store").stdout
+      == "ending unconfirmed: any records from 2 on, from 10 ms\n"
   })
 }
 

@@ -26,6 +26,7 @@ const is_last_at = 14
 const records_at = 15
 const checksum_at = size - 8
 const record_header_size = 6
+const zeros: [u8; size] = [0; size]
 
 pub type Flight = u32
 
@@ -74,6 +75,8 @@ fn decode_records(body: [u8], count: u16) -> List<Record>? {
     (rest, previous_time) = (rest[end..], time)
   }
 
+  // Anything else here may be records that the count leaves out, and they'd be lost with no gap.
+  if not zeros.starts_with(rest) { return none }
   records
 }
 

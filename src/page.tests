@@ -1,12 +1,8 @@
+import ./recorder { resealed }
+
 fn full_page(flight: Flight) -> List<u8> {
   records = [Record { time: 5, payload: List.filled(2019, u8(flight)) }]
   encode(Page { flight, first_sequence: 0, is_last: false, records }) else panic("it fits")
-}
-
-// Gives the bytes a right checksum, as a recorder with a bug would.
-fn resealed(take bytes: List<u8>) -> List<u8> {
-  bytes.store_le64(2040, crc.crc64(0, bytes[..2040]))
-  bytes
 }
 
 fn two_records() -> Page {
@@ -60,13 +56,16 @@ test "a flipped bit in any byte is refused" {
   }
 }
 
-table Malformed | at: Int | byte: u8 {
-  other_magic   | 3       | '2'
-  no_records    | 12      | 0
-  too_many      | 13      | 9
-  unknown_flag  | 14      | 2
-  long_payload  | 20      | 8
-  time_reversed | 23      | 1
+table Malformed       | at: Int | byte: u8 {
+  other_magic         | 3       | '2'
+  no_records          | 12      | 0
+  too_many            | 13      | 9
+  unknown_flag        | 14      | 2
+  long_payload        | 20      | 8
+  time_reversed       | 23      | 1
+  too_few             | 12      | 1
+  dirty_padding_start | 29      | 1
+  dirty_padding_end   | 2039    | 1
 }
 
 test "a right checksum doesn't excuse a page that breaks the format" {

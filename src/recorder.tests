@@ -1,5 +1,6 @@
 // Makes pages for the tests. Every flight has the same sequence numbers and times, so an earlier
 // flight's page fits a later flight's hole perfectly.
+import crc
 import ./page { Flight, Page, Record }
 
 // Page n has records 2n and 2n + 1, at 10n and 10n + 10 ms, so neighboring pages share a time.
@@ -19,6 +20,12 @@ pub fn with_other_payload(flight: Flight, number: Int) -> List<u8> {
   var other = page.decode(recorded(flight, number)) else panic("it's intact")
   other.records[1].payload[0] = 'g'
   page.encode(other) else panic("it's no longer than it was")
+}
+
+// Gives the bytes a right checksum, as a recorder with a bug would.
+pub fn resealed(take bytes: List<u8>) -> List<u8> {
+  bytes.store_le64(2040, crc.crc64(0, bytes[..2040]))
+  bytes
 }
 
 // What's left when a write stops after `written` bytes.
