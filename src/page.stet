@@ -38,22 +38,73 @@ pub data Record { time: Time, payload: List<u8> }
 pub data Page { flight: Flight, first_sequence: u32, is_last: Bool, records: List<Record> }
   where records.size >= 1
 
-// What "not torn" means. It spells out the offsets, so that it shares no slip with the code.
+// The spec functions spell out the format's numbers, so that they share no slip with the code.
+
+// What "not torn" means.
 pub spec fn is_whole(bytes: [u8]) -> Bool {
   bytes.size == 2048 and bytes.le64(2040) == crc.crc64(0, bytes[..2040])
 }
 
 pub spec fn is_of_flight(bytes: [u8], flight: Flight) -> Bool { bytes.le32(4) == flight }
 
+pub spec fn first_sequence_of(bytes: [u8]) -> Int { bytes.le32(8) else 0 }
+pub spec fn count_of(bytes: [u8]) -> Int { bytes.le16(12) else 0 }
+pub spec fn closes_flight(bytes: [u8]) -> Bool { bytes.get(14) == 1 }
+
+// Where record i begins, and so where the one before it ends.
+spec fn record_start(bytes: [u8], i: Int) -> Int {
+  claim result >= 15
+
+  if i <= 0 { return 15 }
+  previous = record_start(bytes, i - 1)
+  previous + 6 + (bytes.le16(previous + 4) else 0)
+}
+
+pub spec fn time_of(bytes: [u8], i: Int) -> Int { bytes.le32(record_start(bytes, i)) else 0 }
+
+// Whether this is the page's record i.
+pub spec fn has_record(bytes: [u8], i: Int, record: Record) -> Bool {
+  record.time == time_of(bytes, i)
+    and bytes.slice(record_start(bytes, i) + 6, record_start(bytes, i + 1)) == record.payload[..]
+}
+
+// The records fit, their times never go back, and there are only zeros after them.
+spec fn has_sound_records(bytes: [u8]) -> Bool {
+  count = count_of(bytes)
+  (every i in 0..count { record_start(bytes, i + 1) <= 2040 })
+    and (every i in 1..count { time_of(bytes, i - 1) <= time_of(bytes, i) })
+    and every at in record_start(bytes, count)..2040 { bytes.get(at) == 0 }
+}
+
+// A page that's whole, and keeps every rule of the format.
+pub spec fn is_intact(bytes: [u8]) -> Bool {
+  is_whole(bytes)
+    and appears_at(bytes, "FLG1", 0)
+    and count_of(bytes) >= 1
+    and bytes[14] <= 1
+    and has_sound_records(bytes)
+}
+
+// Whether the page has just what the bytes say.
+pub spec fn is_reading_of(page: Page, bytes: [u8]) -> Bool {
+  is_of_flight(bytes, page.flight)
+    and page.first_sequence == first_sequence_of(bytes)
+    and page.is_last == closes_flight(bytes)
+    and page.records.size == count_of(bytes)
+    and every i, record in page.records { has_record(bytes, i, record) }
+}
+
 // Returns none unless the bytes are exactly one intact page.
 pub fn decode(bytes: [u8]) -> Page? {
-  claim if result is some(page) { is_whole(bytes) and is_of_flight(bytes, page.flight) }
+  claim (result is not none) == is_intact(bytes)
+  claim if result is some(page) { is_reading_of(page, bytes) }
+  claim never panics
 
   if bytes.size != size or not bytes.starts_with(magic) { return none }
   if stored_checksum(bytes) != crc.crc64(0, bytes[..checksum_at]) { return none }
   if bytes[is_last_at] > 1 { return none }
 
-  records = try decode_records(bytes[records_at..checksum_at], bytes.load_le16(count_at))
+  records = try decode_records(bytes)
   if records.is_empty() { return none }
   Page {
     flight: bytes.load_le32(flight_at),
@@ -63,25 +114,39 @@ pub fn decode(bytes: [u8]) -> Page? {
   }
 }
 
-fn decode_records(body: [u8], count: u16) -> List<Record>? {
-  var records = List<Record>(), rest = body, previous_time: Time = 0
-  for _ in 0..count {
-    if rest.size < record_header_size { return none }
-    time = rest.load_le32(0)
-    end = record_header_size + Int(rest.load_le16(4))
-    if end > rest.size or time < previous_time { return none }
+fn decode_records(bytes: [u8]) -> List<Record>? {
+  require bytes.size == size
+  claim (result is not none) == has_sound_records(bytes)
+  claim if result is some(records) {
+    records.size == count_of(bytes) and every i, record in records { has_record(bytes, i, record) }
+  }
 
-    records.push(Record { time, payload: rest[record_header_size..end] })
-    (rest, previous_time) = (rest[end..], time)
+  var records = List<Record>(), at = records_at, previous_time: Time = 0
+  for done in 0..bytes.load_le16(count_at) {
+    invariant records.size == done and at == record_start(bytes, done) and at <= checksum_at
+    invariant previous_time == if done == 0 { 0 } else { time_of(bytes, done - 1) }
+    invariant every i in 0..done { record_start(bytes, i + 1) <= 2040 }
+    invariant every i in 1..done { time_of(bytes, i - 1) <= time_of(bytes, i) }
+    invariant every i, record in records { has_record(bytes, i, record) }
+
+    payload_at = at + record_header_size
+    if payload_at > checksum_at { return none }
+    time = bytes.load_le32(at)
+    end = payload_at + bytes.load_le16(at + 4)
+    if end > checksum_at or time < previous_time { return none }
+
+    records.push(Record { time, payload: bytes[payload_at..end] })
+    (at, previous_time) = (end, time)
   }
 
   // Anything else here may be records that the count leaves out, and they'd be lost with no gap.
-  if not zeros.starts_with(rest) { return none }
+  if not zeros.starts_with(bytes[at..checksum_at]) { return none }
   records
 }
 
 pub fn stored_checksum(bytes: [u8]) -> u64 {
   require bytes.size == size
+  claim bytes.le64(2040) == result
 
   bytes.load_le64(checksum_at)
 }
