@@ -13,15 +13,39 @@ pub data Entry {
   checksum: u64,
 } where count >= 1, first_time <= last_time
 
-// Describes a page that was decoded from bytes with this checksum.
-pub fn Entry.of(found: Page, checksum: u64) -> Entry {
+// Whether the bytes are an intact page of the flight, and this is their entry. It ties the claims
+// about entries, such as those on gaps and lookups, to the records themselves.
+pub spec fn Entry.describes(self, bytes: [u8], flight: Flight) -> Bool {
+  page.is_intact(bytes) and page.is_of_flight(bytes, flight) and @summarizes(bytes)
+}
+
+spec fn Entry.summarizes(self, bytes: [u8]) -> Bool {
+  @first_sequence == page.first_sequence_of(bytes)
+    and @count == page.count_of(bytes)
+    and @first_time == page.time_of(bytes, 0)
+    and @last_time == page.time_of(bytes, @count - 1)
+    and @is_last == page.closes_flight(bytes)
+    and bytes.le64(2040) == @checksum
+}
+
+// Describes a page that was decoded from these bytes.
+pub fn Entry.of(found: Page, bytes: [u8]) -> Entry {
+  proved require page.is_intact(bytes) and page.is_reading_of(found, bytes)
+  claim result.describes(bytes, found.flight)
+
+  // A lookup by any of its records' times is led to this page.
+  claim every record in found.records { result.first_time <= record.time <= result.last_time }
+
+  // No intact page is too much for an entry.
+  claim never panics
+
   Entry {
     first_sequence: found.first_sequence,
     count: u16(found.records.size),
     first_time: found.records[0].time,
     last_time: found.records[found.records.size - 1].time,
     is_last: found.is_last,
-    checksum,
+    checksum: page.stored_checksum(bytes),
   }
 }
 

@@ -68,11 +68,17 @@ pub spec fn has_record(bytes: [u8], i: Int, record: Record) -> Bool {
     and bytes.slice(record_start(bytes, i) + 6, record_start(bytes, i + 1)) == record.payload[..]
 }
 
+spec fn times_rise(bytes: [u8], count: Int) -> Bool {
+  every later in 0..count {
+    every earlier in 0..later { time_of(bytes, earlier) <= time_of(bytes, later) }
+  }
+}
+
 // The records fit, their times never go back, and there are only zeros after them.
 spec fn has_sound_records(bytes: [u8]) -> Bool {
   count = count_of(bytes)
   (every i in 0..count { record_start(bytes, i + 1) <= 2040 })
-    and (every i in 1..count { time_of(bytes, i - 1) <= time_of(bytes, i) })
+    and times_rise(bytes, count)
     and every at in record_start(bytes, count)..2040 { bytes.get(at) == 0 }
 }
 
@@ -126,13 +132,14 @@ fn decode_records(bytes: [u8]) -> List<Record>? {
     invariant records.size == done and at == record_start(bytes, done) and at <= checksum_at
     invariant previous_time == if done == 0 { 0 } else { time_of(bytes, done - 1) }
     invariant every i in 0..done { record_start(bytes, i + 1) <= 2040 }
-    invariant every i in 1..done { time_of(bytes, i - 1) <= time_of(bytes, i) }
+    invariant times_rise(bytes, done)
     invariant every i, record in records { has_record(bytes, i, record) }
 
     payload_at = at + record_header_size
     if payload_at > checksum_at { return none }
     time = bytes.load_le32(at)
     end = payload_at + bytes.load_le16(at + 4)
+    prove end == record_start(bytes, done + 1) and time == time_of(bytes, done)
     if end > checksum_at or time < previous_time { return none }
 
     records.push(Record { time, payload: bytes[payload_at..end] })

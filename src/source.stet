@@ -21,7 +21,7 @@ pub fn survey(log: io.File, flight: Flight, chunk_size: ChunkSize = 1 << 20) -> 
       found.unreadable_bytes += max(offset - readable_end, 0)
       readable_end = offset + page.size
       if intact.flight == flight {
-        found.entries.push(Entry.of(intact, page.stored_checksum(bytes)))
+        found.entries.push(Entry.of(intact, bytes))
         found.offsets[intact.first_sequence] = offset
       } else {
         found.other_flights.increment(intact.flight)

@@ -86,10 +86,11 @@ fn add_page(add: fn([u8]) fails io.Error, bytes: [u8], flight: Flight) {
 // Returns none unless the bytes are the very page that the entry describes. Every page passes
 // through here on its way into the store, and again on its way out.
 fn indexed_page(flight: Flight, entry: Entry, bytes: [u8]) -> Page? {
-  claim if result is not none { page.is_whole(bytes) and page.is_of_flight(bytes, flight) }
+  claim (result is not none) == entry.describes(bytes, flight)
+  claim if result is some(found) { page.is_reading_of(found, bytes) }
 
   found = try page.decode(bytes)
-  if found.flight != flight or Entry.of(found, page.stored_checksum(bytes)) != entry { return none }
+  if found.flight != flight or Entry.of(found, bytes) != entry { return none }
   found
 }
 

@@ -6,7 +6,7 @@ with Fs, Disk, FileInfo, FileControl = FakeDisk.new()
 fn index_of(flight: Flight, numbers: [Int]) -> Index {
   Index.of(flight, numbers.map(number => {
     bytes = recorded(flight, number)
-    Entry.of(page.decode(bytes) else panic("it's intact"), page.stored_checksum(bytes))
+    Entry.of(page.decode(bytes) else panic("it's intact"), bytes)
   }))
 }
 
