@@ -150,3 +150,5 @@ pub fn Index.decode(contents: [u8]) -> Index? {
   if contents.le64(body.size) != crc.crc64(0, body) { return none }
   bytes.try_decode<Index>(body)
 }
+
+pub proof fn saved_index_reads_back(index: Index) { claim Index.decode(index.encode()) == index }

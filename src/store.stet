@@ -41,11 +41,28 @@ pub fn save(path: Path, salvaged: Index, read_page: fn(Entry) -> List<u8> fails 
     name == index_name and io.Folder.save_with(path: records_name, durable: true) returned _
   }
 
+  // The records file gets one page for each entry, in order: the page that the entry describes.
+  claim io.Folder.save_with.calls.size <= 1
+  claim before add_page(_, bytes, _) { is_next_page(salvaged, bytes) }
+
+  // The index that's written is this salvage's, and goes beside all of its pages.
+  claim before io.Folder.save(folder, _, contents, _, _) {
+    add_page.calls.size == salvaged.entries.size
+      and add_page never failed
+      and contents == salvaged.encode()
+      and every io.Folder.save_with(other, _, _, _, _) returned _ { identical(other, folder) }
+  }
+
+  // Success means that the index is safely on the disk too.
+  claim if succeeds { io.Folder.save(path: index_name, durable: true) returned _ }
+
   // Nothing is written over a different salvage.
   claim before io.Folder.save_with(_, name, _, _, _) {
     name == records_name
       and any read_index(_) returned existing { existing is none or existing == salvaged }
   }
+
+  claim before read_index(_) { io.Folder.lock returned _ }
 
   // It changes files in no other way.
   claim never uses files except [
@@ -63,16 +80,31 @@ pub fn save(path: Path, salvaged: Index, read_page: fn(Entry) -> List<u8> fails 
     fail StoreError.holds_another_salvage(existing.flight)
   }
 
-  folder.save_with(
-    records_name,
-    add => for entry in salvaged.entries {
-      bytes = read_page(entry)
-      if indexed_page(salvaged.flight, entry, bytes) is none { fail StoreError.log_changed }
-      add_page(add, bytes, salvaged.flight)
-    },
-  )
-
+  folder.save_with(records_name, add => add_pages(add, salvaged, read_page))
   folder.save(index_name, salvaged.encode())
+}
+
+fn add_pages(
+  add: fn([u8]) fails io.Error,
+  salvaged: Index,
+  read_page: fn(Entry) -> List<u8> fails io.Error,
+) {
+  claim before add_page(_, bytes, _) { is_next_page(salvaged, bytes) }
+  claim if succeeds { add_page.calls.size == salvaged.entries.size }
+
+  for position, entry in salvaged.entries {
+    invariant add_page.calls.size == position
+
+    bytes = read_page(entry)
+    if indexed_page(salvaged.flight, entry, bytes) is none { fail StoreError.log_changed }
+    add_page(add, bytes, salvaged.flight)
+  }
+}
+
+// Whether the bytes are the page of the first entry that has none in the records file yet.
+spec fn is_next_page(salvaged: Index, bytes: [u8]) -> Bool {
+  salvaged.entries.get(add_page.calls.size) is some(entry)
+    and entry.describes(bytes, salvaged.flight)
 }
 
 // The way into the records file. Code that could pass it a torn page, or another flight's, fails
@@ -95,6 +127,17 @@ fn indexed_page(flight: Flight, entry: Entry, bytes: [u8]) -> Page? {
 }
 
 fn read_index(folder: io.Folder) -> Index? {
+  // An index that's damaged, or can't be read just now, is never taken for no index.
+  claim if succeeds and result is none {
+    any io.Folder.read(_, name, _) failed error { name == index_name and error.reason is :missing }
+  }
+
+  claim if succeeds and result is some(index) {
+    any io.Folder.read(_, name, _) returned contents {
+      name == index_name and Index.decode(contents) == index
+    }
+  }
+
   contents = folder.read(index_name) catch io.Error { reason: :missing, .. } { return none }
   Index.decode(contents) else fail StoreError.damaged_index
 }
