@@ -14,44 +14,143 @@ pub data Survey {
   unreadable_bytes: Int = 0,  // Bytes that are in no intact page: torn, erased or never used.
 }
 
-pub fn survey(log: io.File, flight: Flight, chunk_size: ChunkSize = 1 << 20) -> Survey {
-  var found = Survey {}, readable_end = 0
-  log_size = each_candidate(log, chunk_size, (offset, bytes) => {
-    if page.decode(bytes) is some(intact) {
-      found.unreadable_bytes += max(offset - readable_end, 0)
-      readable_end = offset + page.size
-      if intact.flight == flight {
-        found.entries.push(Entry.of(intact, bytes))
-        found.offsets[intact.first_sequence] = offset
-      } else {
-        found.other_flights.increment(intact.flight)
-      }
-    }
-  })
-
-  found.unreadable_bytes += log_size - readable_end
-  found
+// The page's worth of bytes at an offset, if there are that many.
+spec fn window(contents: [u8], offset: Int) -> [u8] {
+  contents.slice(offset, offset + 2048) else []
 }
 
-// Visits a page's worth of bytes wherever the magic is, and returns the size of the log.
-fn each_candidate(log: io.File, chunk_size: ChunkSize, visit: fn(Int, [u8])) -> Int {
+// Whether each intact page of the flight that begins before `end` has an entry.
+pub spec fn misses_no_page(entries: [Entry], contents: [u8], flight: Flight, end: Int) -> Bool {
+  every offset in 0..end {
+    bytes = window(contents, offset)
+    not (page.is_intact(bytes) and page.is_of_flight(bytes, flight))
+      or any entry in entries { entry.describes(bytes, flight) }
+  }
+}
+
+// Whether each entry is that of an intact page of the flight.
+pub spec fn invents_no_page(entries: [Entry], contents: [u8], flight: Flight) -> Bool {
+  every entry in entries {
+    any offset in 0..contents.size { entry.describes(window(contents, offset), flight) }
+  }
+}
+
+pub fn survey(log: io.File, flight: Flight, chunk_size: ChunkSize = 1 << 20) -> Survey {
+  claim never uses files except [files.read]
+
+  // It finds the flight's intact pages, at whatever offset, and nothing else.
+  claim every contents: List<u8> {
+    if succeeds and io.holds(log.name, contents) {
+      misses_no_page(result.entries, contents, flight, contents.size)
+        and invents_no_page(result.entries, contents, flight)
+    }
+  }
+
   // The buffer has room for the whole of a page that begins at the chunk's last byte.
   var buffer = List.filled(chunk_size + page.size - 1, u8(0)), start = 0
+  var found = Survey {}, readable_end = 0
   loop {
-    filled = log.read_at(start, edit buffer)
-    var at = 0
-    while buffer[at..filled].find_bytes(page.magic) is some(distance) {
-      at += distance
-      if at + page.size > filled { break }
-      visit(start + at, buffer[at..at + page.size])
-
-      // Even an intact page isn't skipped. If the copy lost its last byte, and the next page's
-      // first byte is the same, the two overlap.
-      at += 1
+    invariant start >= 0 and buffer.size == chunk_size + 2047
+    invariant every contents: List<u8> {
+      if io.holds(log.name, contents) {
+        start <= contents.size
+          and misses_no_page(found.entries, contents, flight, start)
+          and invents_no_page(found.entries, contents, flight)
+      }
     }
 
-    if filled < buffer.size { return start + filled }
+    filled = log.read_at(start, edit buffer)
+    found.scan(flight, buffer[..filled], start, edit readable_end)
+    if filled < buffer.size {
+      found.unreadable_bytes += start + filled - readable_end
+      return found
+    }
+
     start += chunk_size
+  }
+}
+
+// Adds the pages that lie wholly in a chunk, which was read from offset `start`. `readable_end` is
+// where in the log the latest intact page ended.
+fn Survey.scan(edit self, flight: Flight, chunk: [u8], start: Int, edit readable_end: Int) {
+  claim every contents: List<u8> {
+    if appears_at(contents, chunk, start)
+        and misses_no_page(old @entries, contents, flight, start) {
+      misses_no_page(@entries, contents, flight, start + chunk.size - 2047)
+    }
+  }
+
+  claim every contents: List<u8> {
+    if appears_at(contents, chunk, start) and invents_no_page(old @entries, contents, flight) {
+      invents_no_page(@entries, contents, flight)
+    }
+  }
+
+  var at = 0
+  while chunk[at..].find_bytes(page.magic) is some(distance) {
+    invariant 0 <= at <= chunk.size
+    invariant every contents: List<u8> {
+      if appears_at(contents, chunk, start)
+          and misses_no_page(old @entries, contents, flight, start) {
+        misses_no_page(@entries, contents, flight, start + at)
+      }
+    }
+
+    invariant every contents: List<u8> {
+      if appears_at(contents, chunk, start) and invents_no_page(old @entries, contents, flight) {
+        invents_no_page(@entries, contents, flight)
+      }
+    }
+
+    proof no_page_is_skipped(chunk, start, at, distance)
+    at += distance
+    if at + page.size > chunk.size { break }
+
+    (offset, bytes) = (start + at, chunk[at..at + page.size])
+    prove every contents: List<u8> {
+      if appears_at(contents, chunk, start) { window(contents, offset) == bytes }
+    }
+
+    if page.decode(bytes) is some(intact) {
+      @unreadable_bytes += max(offset - readable_end, 0)
+      readable_end = offset + page.size
+      if intact.flight == flight {
+        @entries.push(Entry.of(intact, bytes))
+        @offsets[intact.first_sequence] = offset
+      } else {
+        @other_flights.increment(intact.flight)
+      }
+    }
+
+    // Even an intact page isn't skipped. If the copy lost its last byte, and the next page's first
+    // byte is the same, the two overlap.
+    at += 1
+  }
+
+  proof no_page_is_skipped(chunk, start, at, chunk.size - 2047 - at)
+}
+
+// No page begins in the `distance` bytes that a search for the magic passes over.
+proof fn no_page_is_skipped(chunk: [u8], start: Int, at: Int, distance: Int) {
+  require 0 <= at <= chunk.size
+  claim every contents: List<u8> {
+    if appears_at(contents, chunk, start)
+        and at + distance + 3 <= chunk.size
+        and every j in 0..distance { not appears_at(chunk[at..], "FLG1", j) } {
+      every offset in start + at..start + at + distance {
+        not page.is_intact(window(contents, offset))
+      }
+    }
+  }
+
+  prove every contents: List<u8> {
+    every offset in start + at..start + at + distance {
+      if appears_at(contents, chunk, start)
+          and at + distance + 3 <= chunk.size
+          and page.is_intact(window(contents, offset)) {
+        appears_at(chunk[at..], "FLG1", offset - start - at)
+      }
+    }
   }
 }
 
