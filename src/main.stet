@@ -9,6 +9,9 @@ import ./salvage
 import ./sample
 import ./store { Store }
 
+// Lookups change no file, and nor can a command that's added later.
+claim never uses files except [files.read, salvage.run, sample.write]
+
 // Salvages one flight's records from a damaged flight log.
 type Command =
   | salvage(log: cli.File, SalvageOptions)  // copy a flight's intact records into a new store

@@ -30,6 +30,20 @@ pub fn run(log_path: Path, flight: Flight, store_path: Path) -> Text {
   claim before store.save(folder, _, _) { io.is_within(log_path, folder) returned false }
   claim before store.save(_, saved, _) { saved.flight == flight }
 
+  // The index that's saved has every intact page of the flight that the log holds, and no other.
+  claim store.save.calls.size <= 1
+  claim before store.save(_, saved, _) {
+    every contents: List<u8> {
+      if io.holds(log_path.display(), contents) {
+        source.misses_no_page(saved.entries, contents, flight, contents.size)
+          and source.invents_no_page(saved.entries, contents, flight)
+      }
+    }
+  }
+
+  // It never reports a salvage that wasn't saved.
+  claim if succeeds { store.save(store_path) returned _ }
+
   log = io.open(log_path)
   if io.is_within(log_path, store_path) { fail SalvageError.log_inside_store }
 
