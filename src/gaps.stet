@@ -31,6 +31,32 @@ spec fn Gaps.covers(self, sequence: Int) -> Bool {
   is_in_hole(@holes, sequence) or (@open_ending is some(ending) and sequence >= ending.first)
 }
 
+// Whether the flight could have had a record with this number and time, on a page that was lost.
+spec fn may_be_lost(entries: [Entry], sequence: Int, time: Time) -> Bool {
+  sequence >= 0 and every entry in entries {
+    if sequence < entry.first_sequence {
+      time <= entry.first_time
+    } else {
+      sequence >= entry.first_sequence + entry.count
+        and time >= entry.last_time
+        and not entry.is_last
+    }
+  }
+}
+
+// Whether a gap that begins with record `first` takes its time from the record just before it.
+spec fn begins_at(entries: [Entry], first: Int, earliest: Time) -> Bool {
+  (first == 0 and earliest == 0) or any entry in entries {
+    entry.first_sequence + entry.count == first and entry.last_time == earliest
+  }
+}
+
+spec fn has_times_of_neighbors(entries: [Entry], hole: Hole) -> Bool {
+  begins_at(entries, hole.first, hole.earliest) and any entry in entries {
+    entry.first_sequence == hole.last + 1 and entry.first_time == hole.latest
+  }
+}
+
 pub fn Gaps.of(salvaged: Index) -> Gaps {
   // A record that isn't salvaged is in a gap, unless the flight is known to have ended before it.
   claim every sequence: Int {
@@ -50,9 +76,17 @@ pub fn Gaps.of(salvaged: Index) -> Gaps {
   // The ending is never taken on trust.
   claim (result.open_ending is none) == any entry in salvaged.entries { entry.is_last }
 
+  // A gap's times are those of the records on either side.
+  claim every hole in result.holes { has_times_of_neighbors(salvaged.entries, hole) }
+  claim if result.open_ending is some(ending) {
+    begins_at(salvaged.entries, ending.first, ending.earliest)
+  }
+
   var holes = List<Hole>(), next = 0, earliest: Time = 0
   for at, entry in salvaged.entries {
     invariant next == if at == 0 { 0 } else { salvaged.entries[at - 1].next_sequence() }
+    invariant begins_at(salvaged.entries, next, earliest)
+    invariant every hole in holes { has_times_of_neighbors(salvaged.entries, hole) }
     invariant every sequence: Int {
       is_in_hole(holes, sequence)
         == (0 <= sequence < next and not is_salvaged(salvaged.entries[..at], sequence))
@@ -72,9 +106,39 @@ pub fn Gaps.of(salvaged: Index) -> Gaps {
 
 // Keeps the gaps that may have held a record with a time from `from` to `to`.
 pub fn Gaps.between(self, from: Time, to: Time) -> Gaps {
+  claim every hole: Hole {
+    result.holes.has(hole) == (@holes.has(hole) and not (hole.latest < from or to < hole.earliest))
+  }
+
+  claim every ending: OpenEnding {
+    (result.open_ending == ending) == (@open_ending == ending and not to < ending.earliest)
+  }
+
   Gaps {
     holes: @holes.filter(hole => hole.earliest <= to and from <= hole.latest),
     open_ending: if @open_ending is some(ending) and ending.earliest <= to { ending } else { none },
+  }
+}
+
+// A lost record is never mistaken for silence: a lookup of its time has a gap with its number.
+pub proof fn lookup_warns_of_lost_record(
+  salvaged: Index,
+  sequence: Int,
+  time: Time,
+  from: Time,
+  to: Time,
+) {
+  require may_be_lost(salvaged.entries, sequence, time), from <= time <= to
+  claim Gaps.of(salvaged).between(from, to).covers(sequence)
+
+  gaps = Gaps.of(salvaged)
+  prove gaps.covers(sequence)
+  prove every hole in gaps.holes {
+    if hole.first <= sequence <= hole.last { gaps.between(from, to).holes.has(hole) }
+  }
+
+  prove if gaps.open_ending is some(ending) and sequence >= ending.first {
+    gaps.between(from, to).open_ending == ending
   }
 }
 
