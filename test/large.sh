@@ -20,13 +20,68 @@ awk '
   END { if (wrong || holes != 0 || ending != expected) { print "wrong at " expected; exit 1 } }
 ' gaps records
 
+# After any kill, an index has all of its records, and a rerun gives the same files.
+check_after_kill() {
+  if [ -e store/time.index ]; then
+    cmp store/time.index whole/time.index
+    cmp store/records.pages whole/records.pages
+  else
+    code=0
+    "$PROGRAM" find store > found 2> errors || code=$?
+    test "$code" -eq 1
+    test ! -s found
+    grep -q 'no finished salvage' errors
+  fi
+
+  "$PROGRAM" salvage log --flight 7 --into store > rerun
+  cmp rerun report
+  diff -r store whole
+}
+
 for delay in 0.01 0.05 0.1 0.13 0.16 0.2 0.25 0.4; do
   rm -rf store
   timeout -s KILL "$delay" "$PROGRAM" salvage log --flight 7 --into store > /dev/null || true
-  if [ -e store/time.index ]; then cmp store/records.pages whole/records.pages; fi
-
-  "$PROGRAM" salvage log --flight 7 --into store | cmp - report
-  diff -r store whole
+  check_after_kill
 done
+
+# Those kills may all miss the writes, so the next ones wait for a stage. A file is written under a
+# hidden name, and then renamed. These tests start no process, so that they're quick enough.
+is_writing_records() {
+  for draft in store/.records.pages*; do
+    if [ -s "$draft" ]; then return 0; fi
+  done
+  return 1
+}
+
+has_records_but_no_index() { [ -e store/records.pages ] && [ ! -e store/time.index ]; }
+
+# Kills a salvage at the stage that $1 tests for, starting from a copy of the folder $2. A kill only
+# counts if the dead process left the store at that stage.
+kill_when() {
+  for _ in $(seq 40); do
+    rm -rf store printed
+    cp -R "$2" store
+    "$PROGRAM" salvage log --flight 7 --into store > printed 2>&1 &
+    polls=0
+    until "$1" || [ -s printed ] || [ "$polls" -gt 5000000 ]; do polls=$((polls + 1)); done
+    kill -KILL $! 2> /dev/null || true
+    status=0
+    wait $! 2> /dev/null || status=$?
+
+    landed=false
+    if [ "$status" -eq 137 ] && "$1"; then landed=true; fi
+    if [ -e "$2/time.index" ]; then test -e store/time.index; fi
+    check_after_kill
+    if "$landed"; then return; fi
+  done
+
+  echo "no kill landed when $1, starting from $2"
+  exit 1
+}
+
+mkdir empty
+kill_when is_writing_records empty
+kill_when has_records_but_no_index empty
+kill_when is_writing_records whole
 
 test "$(cksum < log)" = "$log_sum"
