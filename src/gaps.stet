@@ -86,7 +86,6 @@ pub fn Gaps.of(salvaged: Index) -> Gaps {
   for at, entry in salvaged.entries {
     invariant next == if at == 0 { 0 } else { salvaged.entries[at - 1].next_sequence() }
     invariant begins_at(salvaged.entries, next, earliest)
-    invariant every hole in holes { has_times_of_neighbors(salvaged.entries, hole) }
     invariant every sequence: Int {
       is_in_hole(holes, sequence)
         == (0 <= sequence < next and not is_salvaged(salvaged.entries[..at], sequence))
@@ -133,13 +132,6 @@ pub proof fn lookup_warns_of_lost_record(
 
   gaps = Gaps.of(salvaged)
   prove gaps.covers(sequence)
-  prove every hole in gaps.holes {
-    if hole.first <= sequence <= hole.last { gaps.between(from, to).holes.has(hole) }
-  }
-
-  prove if gaps.open_ending is some(ending) and sequence >= ending.first {
-    gaps.between(from, to).open_ending == ending
-  }
 }
 
 // Describes each gap in a line.

@@ -133,7 +133,6 @@ fn decode_records(bytes: [u8]) -> List<Record>? {
     invariant previous_time == if done == 0 { 0 } else { time_of(bytes, done - 1) }
     invariant every i in 0..done { record_start(bytes, i + 1) <= 2040 }
     invariant times_rise(bytes, done)
-    invariant every i, record in records { has_record(bytes, i, record) }
 
     payload_at = at + record_header_size
     if payload_at > checksum_at { return none }

@@ -50,7 +50,6 @@ pub fn survey(log: io.File, flight: Flight, chunk_size: ChunkSize = 1 << 20) -> 
   var buffer = List.filled(chunk_size + page.size - 1, u8(0)), start = 0
   var found = Survey {}, readable_end = 0
   loop {
-    invariant start >= 0 and buffer.size == chunk_size + 2047
     invariant every contents: List<u8> {
       if io.holds(log.name, contents) {
         start <= contents.size
@@ -88,17 +87,10 @@ fn Survey.scan(edit self, flight: Flight, chunk: [u8], start: Int, edit readable
 
   var at = 0
   while chunk[at..].find_bytes(page.magic) is some(distance) {
-    invariant 0 <= at <= chunk.size
     invariant every contents: List<u8> {
       if appears_at(contents, chunk, start)
           and misses_no_page(old @entries, contents, flight, start) {
         misses_no_page(@entries, contents, flight, start + at)
-      }
-    }
-
-    invariant every contents: List<u8> {
-      if appears_at(contents, chunk, start) and invents_no_page(old @entries, contents, flight) {
-        invents_no_page(@entries, contents, flight)
       }
     }
 

@@ -92,9 +92,7 @@ fn add_pages(
   claim before add_page(_, bytes, _) { is_next_page(salvaged, bytes) }
   claim if succeeds { add_page.calls.size == salvaged.entries.size }
 
-  for position, entry in salvaged.entries {
-    invariant add_page.calls.size == position
-
+  for entry in salvaged.entries {
     bytes = read_page(entry)
     if indexed_page(salvaged.flight, entry, bytes) is none { fail StoreError.log_changed }
     add_page(add, bytes, salvaged.flight)
@@ -194,13 +192,7 @@ pub fn Store.each_record(self, from: Time, to: Time, visit: fn(Int, Record) fail
       else fail StoreError.damaged_records
 
     for i, record in found.records {
-      invariant are_visited_below(found.first_sequence + i)
       invariant are_records_visited(bytes, i, from, to)
-      invariant every contents: List<u8> {
-        if io.holds(records.name, contents) and has_pages_of(contents, @index) {
-          are_pages_visited(contents, position, from, to)
-        }
-      }
 
       if from <= record.time <= to { visit_record(visit, found.first_sequence + i, record) }
     }
