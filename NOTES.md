@@ -23,7 +23,8 @@
   message names the flights that the log does have.
 - Any flight in the log can be named, and not only the latest.
 - Pages may be in any order and at any byte offset. Identical copies of a page count once.
-- A page with a right checksum that breaks the format is treated as torn.
+- A page with a right checksum that breaks the format is treated as torn. That includes one with
+  anything but zeros after its records.
 - The log has to be a file that can be read at any offset, so a pipe is refused.
 - The store's folder is made if it's missing. It can't contain the log, its two files can't be
   symbolic links, and other files in it are left alone.

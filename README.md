@@ -29,27 +29,47 @@ The log's format is described in src/page.stet, and the store's in src/store.ste
 
 ## How sure is it?
 **Proved**
-- No bytes can crash the page decoder, and it accepts no page whose checksum is wrong.
-- The index has each page that was found for the flight, once and in order, and no other. Building
-  it is refused exactly when two of those pages contradict each other.
+- The page decoder accepts exactly the pages that have a right checksum and keep the format. It
+  reads each record as the format says, and no bytes can crash it.
+- If the log doesn't change while it's read, the index that's saved has an entry for every intact
+  page of the flight, at whatever offset, once and in order, and no other. An entry has its page's
+  own sequence numbers, first and last times, closing mark and checksum.
+- Building the index is refused exactly when two of those entries contradict each other.
 - Each sequence number is either in the index or in exactly one gap, unless it comes after the
   flight's closing page. Without that page, the ending is always a gap.
-- A lookup picks exactly the pages of the index that span any of the times asked for.
-- The index is only written after the records have been saved durably, and records are only written
-  if the store had no index or the same one.
-- A salvage writes files only through the store's save, and only after finding that the log isn't
-  inside the store's folder.
+- A gap's times are those of the records on either side, and a lost beginning starts at 0. If a
+  record may have been lost in some period, the gaps that are picked for that period include it.
+- The records file is given one page for each entry, in order, and it's the page that the entry
+  describes. This salvage's index is only written after all of them have been saved durably, and a
+  salvage only succeeds once the index has been too. An index decodes to what was encoded.
+- Records are only written if the store had no index or the same one. An index that's damaged or
+  can't be read is never taken for none.
+- Whatever the records file holds, a lookup yields only records of the period, from intact pages of
+  the flight that match the index, once each and in order. If the file has the pages that were
+  saved, it yields all of them, unless reading or printing fails.
+- `find` and `gaps` change no file. A salvage writes files only through the store's save, and only
+  after finding that the log isn't inside the store's folder.
+
+**Where the proofs stop**
+- A page is known by its checksum. A torn page has about one chance in 2^64 of passing, and two
+  different pages of passing for the same one. The checksum is no defense against forgery.
+- They follow a page as far as the call of `add_page`, and a record as far as `visit_record`. Those
+  one-line functions, and that nothing goes around them, are only tested.
+- They trust Stet's library to save a file whole or not at all, and say nothing else of a crash.
 
 **Checked on every run**
 - Each page is checked for its checksum, its flight and its entry in the index as it goes into the
-  store, and again as it's read back. A torn page has about one chance in 2^64 of passing. The
-  checksum is no defense against forgery.
+  store, and again as it's read back. What's proved about the pages that go in and the records that
+  come out rests on this check, which is proved to pass just the pages that match the entry.
 - The runtime refuses any write outside the paths given as `--into` and `--out`.
 
 **Only tested**
-- Finding every intact page in the log, reading the records in a page, the times of a gap and all
-  that's printed. These are compared with a model, on generated mixes of damage.
+- That a salvage of a good log succeeds, that the commands pass on their options, and all that's
+  printed. The records and gaps are compared with models, on generated mixes of damage. Those have
+  full pages, pages of 1 to 337 records, empty payloads, ties, and the highest times and sequence
+  numbers. The counts of what was left out only have examples.
 - That a kill, a power cut or a failing disk leaves a whole store or one with no index, and that a
   rerun then gives the same files, byte for byte. This is simulated at the file operations, and
-  tried with real kills on a log of 200 MB.
+  tried with real kills on a log of 200 MB. That test fails unless kills land while the records are
+  being written, between the records and the index, and during a rerun over a finished store.
 - Two commands at once, a log that changes during a salvage, and links that lead to the log.
