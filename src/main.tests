@@ -6,7 +6,9 @@ import server/scenarios {
   write_file,
 }
 import ./flights { Crash, Plan }
-import ./recorder { Fate, erased, left_in_log, recorded, resealed, torn, with_other_payload }
+import ./recorder {
+  Fate, erased, left_in_log, recorded, resealed, torn, with_framed_reading, with_other_payload,
+}
 
 const salvage_7 = "salvage log --flight 7 --into store"
 
@@ -103,6 +105,27 @@ test "a salvage isn't replaced by one that differs only in a payload" with scena
     finished = store_files("store")
 
     write_file("log", concat([recorded(7, 0), with_other_payload(7, 1)]))
+    expect run_command(salvage_7)
+      == failure("the store holds a different salvage, of flight 7, so choose a new folder")
+    expect store_files("store") == finished
+  })
+}
+
+test "different pages with the same checksum contradict each other" with scenarios {
+  (low, high) = (with_framed_reading("12m"), with_framed_reading("99m"))
+  expect low[2040..] == high[2040..]
+  with_log(low + high, () => {
+    expect run_command(salvage_7)
+      == failure("the pages that begin with records 0 and 0 contradict each other")
+  })
+}
+
+test "a salvage isn't replaced by a different one with the same checksums" with scenarios {
+  with_log(with_framed_reading("12m"), () => {
+    expect run_command(salvage_7).exit_code == 0
+    finished = store_files("store")
+
+    write_file("log", with_framed_reading("99m"))
     expect run_command(salvage_7)
       == failure("the store holds a different salvage, of flight 7, so choose a new folder")
     expect store_files("store") == finished

@@ -22,6 +22,14 @@ pub fn with_other_payload(flight: Flight, number: Int) -> List<u8> {
   page.encode(other) else panic("it's no longer than it was")
 }
 
+// Flight 7's first page, whose one payload ends with its own CRC-64, as a sensor's frame might. The
+// page's checksum is then the same for all readings of one size.
+pub fn with_framed_reading(reading: [u8]) -> List<u8> {
+  payload = concat([reading, crc.crc64(0, reading).le_bytes()])
+  records = [Record { time: 0, payload }]
+  page.encode(Page { flight: 7, first_sequence: 0, is_last: true, records }) else panic("it fits")
+}
+
 // Gives the bytes a right checksum, as a recorder with a bug would.
 pub fn resealed(take bytes: List<u8>) -> List<u8> {
   bytes.store_le64(2040, crc.crc64(0, bytes[..2040]))
