@@ -1,13 +1,15 @@
+import crc
 import system { FakeDisk }
 import ./recorder { recorded, torn, with_other_payload }
 
 with Fs, Disk, FileInfo, FileControl = FakeDisk.new()
 
+fn entry_of(bytes: [u8]) -> Entry {
+  Entry.of(page.decode(bytes) else panic("it's intact"), bytes)
+}
+
 fn index_of(flight: Flight, numbers: [Int]) -> Index {
-  Index.of(flight, numbers.map(number => {
-    bytes = recorded(flight, number)
-    Entry.of(page.decode(bytes) else panic("it's intact"), bytes)
-  }))
+  Index.of(flight, numbers.map(number => entry_of(recorded(flight, number))))
 }
 
 fn save_pages(flight: Flight, numbers: [Int]) {
@@ -72,4 +74,42 @@ test "a damaged index is neither used nor overwritten" {
   io.save("store/time.index", io.read("store/time.index")[1..])
   expect payloads() fails StoreError.damaged_index
   expect save_pages(6, [0]) fails StoreError.damaged_index
+}
+
+type Padding = Int where 0 <= it <= 1990
+type Readings = List<(u8, u8)> where it.size <= 20
+
+// A page with a reading somewhere in its payload. If the reading is followed by its own CRC-64, the
+// page's checksum doesn't depend on it.
+fn page_with(padding: Padding, reading: [u8], is_framed: Bool) -> List<u8> {
+  var payload = List.filled(padding, u8('.')) + reading
+  if is_framed { payload.put_le64(crc.crc64(0, reading)) }
+  records = [Record { time: 0, payload }]
+  page.encode(Page { flight: 7, first_sequence: 0, is_last: false, records }) else panic("it fits")
+}
+
+test "one page passes for another only if all their bytes are the same" (
+  padding: Padding,
+  readings: Readings,
+  is_framed: Bool,
+) {
+  mine = page_with(padding, readings.map(pair => pair.0), is_framed)
+  other = page_with(padding, readings.map(pair => pair.1), is_framed)
+  salvaged = Index.of(7, [entry_of(mine)])
+  save("store", salvaged, _ => mine)
+
+  // In the same log, in a log that changes, in another log, and in the records file.
+  (as_repeat, as_reread, as_rerun, as_stored) = (
+    (Index.of(7, [entry_of(mine), entry_of(other)]) succeeds),
+    (save("store", salvaged, _ => other) succeeds),
+    (save("store", Index.of(7, [entry_of(other)]), _ => other) succeeds),
+    (payloads_from(other) succeeds),
+  )
+
+  expect [as_repeat, as_reread, as_rerun, as_stored] == [mine == other; 4]
+}
+
+fn payloads_from(records_file: [u8]) -> Text {
+  io.save("store/records.pages", records_file)
+  payloads()
 }
