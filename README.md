@@ -33,7 +33,7 @@ The log's format is described in src/page.stet, and the store's in src/store.ste
   reads each record as the format says, and no bytes can crash it.
 - If the log doesn't change while it's read, the index that's saved has an entry for every intact
   page of the flight, at whatever offset, once and in order, and no other. An entry has its page's
-  own sequence numbers, first and last times, closing mark and checksum.
+  own sequence numbers, first and last times, closing mark, checksum and digest.
 - Building the index is refused exactly when two of those entries contradict each other.
 - Each sequence number is either in the index or in exactly one gap, unless it comes after the
   flight's closing page. Without that page, the ending is always a gap.
@@ -51,8 +51,9 @@ The log's format is described in src/page.stet, and the store's in src/store.ste
   after finding that the log isn't inside the store's folder.
 
 **Where the proofs stop**
-- A page is known by its checksum. A torn page has about one chance in 2^64 of passing, and two
-  different pages of passing for the same one. The checksum is no defense against forgery.
+- A torn page is known by its checksum, and has about one chance in 2^64 of passing.
+- Pages are told apart by a 64-bit digest, so two have about one chance in 2^64 of passing for the
+  same one. Neither the checksum nor the digest is a defense against forgery.
 - They follow a page as far as the call of `add_page`, and a record as far as `visit_record`. Those
   one-line functions, and that nothing goes around them, are only tested.
 - They trust Stet's library to save a file whole or not at all, and say nothing else of a crash.

@@ -2,6 +2,7 @@
 // back, so the entries are in the order of both their sequence numbers and their times.
 import bytes { Bytes }
 import crc
+import xxh
 import ./page { Flight, Page, Time }
 
 pub data Entry {
@@ -11,6 +12,10 @@ pub data Entry {
   last_time: Time,
   is_last: Bool,
   checksum: u64,
+
+  // The XXH64 of the page, which tells it from others. The checksum can't, since it's blind to any
+  // part of a payload that's followed by its own CRC-64. Only an older release's index has none.
+  digest: u64? = none,
 } where count >= 1, first_time <= last_time
 
 // Whether the bytes are an intact page of the flight, and this is their entry. It ties the claims
@@ -26,12 +31,18 @@ spec fn Entry.summarizes(self, bytes: [u8]) -> Bool {
     and @last_time == page.time_of(bytes, @count - 1)
     and @is_last == page.closes_flight(bytes)
     and bytes.le64(2040) == @checksum
+    and (@digest is none or @digest == xxh.xxh64(bytes))
+}
+
+// The same as `describes`, for an entry that has a digest.
+pub spec fn Entry.identifies(self, bytes: [u8], flight: Flight) -> Bool {
+  @describes(bytes, flight) and @digest is not none
 }
 
 // Describes a page that was decoded from these bytes.
 pub fn Entry.of(found: Page, bytes: [u8]) -> Entry {
   proved require page.is_intact(bytes) and page.is_reading_of(found, bytes)
-  claim result.describes(bytes, found.flight)
+  claim result.identifies(bytes, found.flight)
 
   // A lookup by any of its records' times is led to this page.
   claim every record in found.records { result.first_time <= record.time <= result.last_time }
@@ -46,7 +57,13 @@ pub fn Entry.of(found: Page, bytes: [u8]) -> Entry {
     last_time: found.records[found.records.size - 1].time,
     is_last: found.is_last,
     checksum: page.stored_checksum(bytes),
+    digest: xxh.xxh64(bytes),
   }
+}
+
+// Whether this saved entry is for the page that `found` was just made from.
+pub fn Entry.matches(self, found: Entry) -> Bool {
+  self == found or self == Entry { ..found, digest: none }
 }
 
 pub fn Entry.next_sequence(self) -> Int { Int(@first_sequence) + @count }
@@ -121,6 +138,13 @@ pub fn Index.of(flight: Flight, found: [Entry]) -> Index fails Contradiction {
   }
 
   Index { flight, entries }
+}
+
+// Whether this saved index is of the same salvage as one that was just made.
+pub fn Index.matches(self, found: Index) -> Bool {
+  @flight == found.flight
+    and @entries.size == found.entries.size
+    and every i in 0..@entries.size { @entries[i].matches(found.entries[i]) }
 }
 
 pub fn Index.record_count(self) -> Int { @entries.sum(entry => Int(entry.count)) }

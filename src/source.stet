@@ -24,14 +24,14 @@ pub spec fn misses_no_page(entries: [Entry], contents: [u8], flight: Flight, end
   every offset in 0..end {
     bytes = window(contents, offset)
     not (page.is_intact(bytes) and page.is_of_flight(bytes, flight))
-      or any entry in entries { entry.describes(bytes, flight) }
+      or any entry in entries { entry.identifies(bytes, flight) }
   }
 }
 
 // Whether each entry is that of an intact page of the flight.
 pub spec fn invents_no_page(entries: [Entry], contents: [u8], flight: Flight) -> Bool {
   every entry in entries {
-    any offset in 0..contents.size { entry.describes(window(contents, offset), flight) }
+    any offset in 0..contents.size { entry.identifies(window(contents, offset), flight) }
   }
 }
 

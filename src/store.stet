@@ -58,8 +58,9 @@ pub fn save(path: Path, salvaged: Index, read_page: fn(Entry) -> List<u8> fails 
 
   // Nothing is written over a different salvage.
   claim before io.Folder.save_with(_, name, _, _, _) {
-    name == records_name
-      and any read_index(_) returned existing { existing is none or existing == salvaged }
+    name == records_name and any read_index(_) returned existing {
+      if existing is some(saved) { is_same_salvage(saved, salvaged) }
+    }
   }
 
   claim before read_index(_) { io.Folder.lock returned _ }
@@ -76,12 +77,21 @@ pub fn save(path: Path, salvaged: Index, read_page: fn(Entry) -> List<u8> fails 
 
   folder = io.Folder.open_or_create(path)
   _lock = folder.lock()
-  if read_index(folder) is some(existing) and existing != salvaged {
+  if read_index(folder) is some(existing) and not existing.matches(salvaged) {
     fail StoreError.holds_another_salvage(existing.flight)
   }
 
   folder.save_with(records_name, add => add_pages(add, salvaged, read_page))
   folder.save(index_name, salvaged.encode())
+}
+
+// They differ in nothing, except that the saved index may have no digests.
+spec fn is_same_salvage(saved: Index, salvaged: Index) -> Bool {
+  saved.flight == salvaged.flight
+    and saved.entries.size == salvaged.entries.size
+    and every i, entry in salvaged.entries {
+      saved.entries[i] == entry or saved.entries[i] == Entry { ..entry, digest: none }
+    }
 }
 
 fn add_pages(
@@ -120,7 +130,7 @@ fn indexed_page(flight: Flight, entry: Entry, bytes: [u8]) -> Page? {
   claim if result is some(found) { page.is_reading_of(found, bytes) }
 
   found = try page.decode(bytes)
-  if found.flight != flight or Entry.of(found, bytes) != entry { return none }
+  if found.flight != flight or not entry.matches(Entry.of(found, bytes)) { return none }
   found
 }
 
@@ -140,7 +150,7 @@ fn read_index(folder: io.Folder) -> Index? {
   Index.decode(contents) else fail StoreError.damaged_index
 }
 
-// A finished salvage. Readers take no lock, since its files are only ever replaced by equal ones.
+// A finished salvage. Readers take no lock, since only the same salvage replaces its files.
 pub type Store { pub readonly index: Index, folder: io.Folder }
 
 pub fn Store.open(path: Path) -> Store {

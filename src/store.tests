@@ -1,3 +1,4 @@
+import codec
 import crc
 import system { FakeDisk }
 import ./recorder { recorded, torn, with_other_payload }
@@ -20,6 +21,11 @@ fn payloads(from: Time = 0, to: Time = 1000) -> Text {
   var found = List<Text>()
   Store.open("store").each_record(from, to, (_, record) => found.push(record.payload.utf8_lossy()))
   found.join(" ")
+}
+
+fn payloads_from(records_file: [u8]) -> Text {
+  io.save("store/records.pages", records_file)
+  payloads()
 }
 
 test "saved records are found by their times" {
@@ -69,6 +75,21 @@ test "damaged records are never returned, and the same salvage mends them" {
   expect payloads() == "f7r0 f7r1 f7r2 f7r3"
 }
 
+test "a store from before digests still answers, and the same salvage adds them" {
+  older_index = "828902abed07a206f70de058d57d138f87ab45e40000000a1f409b04db3a2b16e802041400181e1f"
+    + "e346a48ad7b7054a02defd6a915ac1ab30"
+  io.make_folders("store")
+  io.save("store/time.index", codec.from_hex(older_index) else panic("it's hex"))
+  expect payloads_from(recorded(7, 0) + recorded(7, 2)) == "f7r0 f7r1 f7r4 f7r5"
+  expect payloads_from(recorded(7, 0) + with_other_payload(7, 2)) fails StoreError.damaged_records
+  expect save_pages(7, [0, 1]) fails StoreError.holds_another_salvage(7)
+  expect save_pages(7, [0, 2, 3]) fails StoreError.holds_another_salvage(7)
+
+  save_pages(7, [0, 2])
+  expect payloads() == "f7r0 f7r1 f7r4 f7r5"
+  expect Store.open("store").index == index_of(7, [0, 2])
+}
+
 test "a damaged index is neither used nor overwritten" {
   save_pages(7, [0])
   io.save("store/time.index", io.read("store/time.index")[1..])
@@ -107,9 +128,4 @@ test "one page passes for another only if all their bytes are the same" (
   )
 
   expect [as_repeat, as_reread, as_rerun, as_stored] == [mine == other; 4]
-}
-
-fn payloads_from(records_file: [u8]) -> Text {
-  io.save("store/records.pages", records_file)
-  payloads()
 }
