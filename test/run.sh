@@ -35,6 +35,10 @@ expect_text out 'ending unconfirmed'
 expect_exit 0 "$PROGRAM" find flight7 --from 2500 --to 2500
 expect_text out '125 2500 flight=7 record=125 '
 
+# A lookup that can't warn of its gaps fails, and one that has none doesn't need to.
+expect_exit 1 sh -c '"$PROGRAM" find flight7 --from 2500 --to 2700 2> /dev/full'
+expect_exit 0 sh -c '"$PROGRAM" find flight7 --from 2500 --to 2500 2> /dev/full'
+
 # No link leads a write to the log.
 mkdir hard soft inner
 ln crash.log hard/records.pages
