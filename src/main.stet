@@ -1,8 +1,8 @@
 // The command that drives the engine. It exits with 1 if it can't do its job, and with 2 for a
 // wrong command line. Gaps are what's expected of a damaged log, so they aren't a failure.
 import cli
+import error
 import io
-import system
 import ./gaps { Gaps }
 import ./page { Flight, Record, Time }
 import ./salvage
@@ -59,8 +59,9 @@ fn print_records(salvaged: Store, period: Period) {
     })
   })
 
+  // The gaps are part of the answer, so they don't go to the log, which ignores a failed write.
   for line in Gaps.of(salvaged.index).between(period.from, period.to).lines() {
-    Log.line("{system.unquoted_line(line)}")
+    if Stderr.write("{line}\n") is :failed(_) { fail error.other("the gaps couldn't be written") }
   }
 }
 
