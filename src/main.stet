@@ -9,7 +9,7 @@ import ./salvage
 import ./sample
 import ./store { Store }
 
-// Lookups change no file, and nor can a command that's added later.
+// Files are changed in only these two ways, even by a command that's added later.
 claim never uses files except [files.read, salvage.run, sample.write]
 
 // Salvages one flight's records from a damaged flight log.
@@ -41,6 +41,10 @@ Period is cli.Cli { from as "--from MS", to as "--to MS" }
 SampleOptions is cli.Cli { out as "--out LOG" }
 
 fn run(command: Command) {
+  // Lookups take neither of them, so they change no file.
+  claim if command is not :salvage(_, _) { salvage.run never called }
+  claim if command is not :sample(_) { sample.write never called }
+
   match command {
     :salvage(log, options) =>
       io.write_stdout(salvage.run(log.path(), options.flight, options.into.path()))
