@@ -1,10 +1,19 @@
 # Notes
 
 ## Open questions about the spec
+- **Can a payload hold its own CRC-64/XZ, and can a write lose its middle?** If both can happen,
+  rule 2 can be broken with no warning, because the page's CRC-64 is blind to such payloads. Take a
+  page of 126 records, each a 2-byte reading and its CRC-64. If bytes 512 to 1,023 still hold an
+  earlier flight's page of the same shape and times, 32 of that flight's records are salvaged. Those
+  bytes are a valid page, so only a new format can cure it, with a checksum that isn't a CRC. That
+  means changing the recorder, so the format was left as it is.
 - **Can the recorder use a flight number twice?** The format says that it can't. If two intact pages
   of the named flight contradict each other, that promise was broken and nothing tells which is the
   leftover, so the salvage is refused. A leftover with the same number that contradicts nothing
-  would be taken for the flight's own.
+  is taken for the flight's own, and its closing page can even confirm the ending. The cure would be
+  a random number for each flight in the page's header.
+- **Should one contradiction cost the whole flight?** Today nothing is salvaged. The alternative is
+  to leave out both pages and list a gap, at the risk of keeping the other flight's other pages.
 - **Does running it again have to resume?** It was taken to mean only that the result is the same.
   An interrupted salvage starts over, and until one finishes the store answers no lookups.
 
@@ -25,9 +34,11 @@
 - Pages may be in any order and at any byte offset. Identical copies of a page count once.
 - A page with a right checksum that breaks the format is treated as torn. That includes one with
   anything but zeros after its records.
-- The log has to be a file that can be read at any offset, so a pipe is refused.
+- The log has to be a file that can be read at any offset, so a pipe is refused. A named pipe is
+  only refused once something opens it to write.
 - The store's folder is made if it's missing. It can't contain the log, its two files can't be
-  symbolic links, and other files in it are left alone.
+  symbolic links, and other files in it are left alone. Without an index, a records.pages that's
+  already there is overwritten.
 - A second salvage into the same folder waits for the first.
 - Damage to a store fails the lookup that meets it, possibly after some records were printed. The
   same salvage mends damaged records. A damaged index takes a new folder, because nothing then says

@@ -51,7 +51,11 @@ The log's format is described in src/page.stet, and the store's in src/store.ste
   after finding that the log isn't inside the store's folder.
 
 **Where the proofs stop**
-- A torn page is known by its checksum, and has about one chance in 2^64 of passing.
+- A torn page is known by its checksum, and has about one chance in 2^64 of passing. But if payloads
+  hold their own CRC-64, a page whose middle wasn't written can pass, with an earlier flight's
+  records in it.
+- A flight is known by its number. If the recorder used one twice, the two flights can be mixed with
+  no warning. NOTES.md has more on this and on torn pages.
 - Pages are told apart by a 64-bit digest, so two have about one chance in 2^64 of passing for the
   same one. Neither the checksum nor the digest is a defense against forgery.
 - They follow a page as far as the call of `add_page`, and a record as far as `visit_record`. Those
@@ -65,10 +69,10 @@ The log's format is described in src/page.stet, and the store's in src/store.ste
 - The runtime refuses any write outside the paths given as `--into` and `--out`.
 
 **Only tested**
-- That a salvage of a good log succeeds, that the commands pass on their options, and all that's
-  printed. The records and gaps are compared with models, on generated mixes of damage. Those have
-  full pages, pages of 1 to 337 records, empty payloads, ties, and the highest times and sequence
-  numbers. The counts of what was left out only have examples.
+- That a salvage of a good log succeeds, that the commands pass on their options and open the folder
+  that you name, and all that's printed. The records and gaps are compared with models, on generated
+  mixes of damage. Those have full pages, pages of 1 to 337 records, empty payloads, ties, and the
+  highest times and sequence numbers. The counts of what was left out only have examples.
 - That a kill, a power cut or a failing disk leaves a whole store or one with no index, and that a
   rerun then gives the same files, byte for byte. This is simulated at the file operations, and
   tried with real kills on a log of 200 MB. That test fails unless kills land while the records are

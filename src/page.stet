@@ -11,7 +11,7 @@
 // A record is a u32 time, a u16 size and a payload of that size. It never spans two pages.
 //
 // One checksum covers the header and the records, so a torn page can't pass off an earlier flight's
-// records under a new flight's header.
+// records under a new flight's header, except as the first question in NOTES.md describes.
 import crc
 
 must not panic
