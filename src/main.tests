@@ -7,7 +7,8 @@ import server/scenarios {
 }
 import ./flights { Crash, Plan }
 import ./recorder {
-  Fate, erased, left_in_log, recorded, resealed, torn, with_framed_reading, with_other_payload,
+  Fate, erased, full_of_readings, impact_page, left_in_log, recorded, resealed, torn,
+  with_framed_reading, with_lost_sectors, with_other_payload,
 }
 
 const salvage_7 = "salvage log --flight 7 --into store"
@@ -70,6 +71,19 @@ test "a closing page that understates its count doesn't hide its other records" 
     expect run_command(salvage_7).exit_code == 0
     expect run_command("gaps store").stdout
       == "ending unconfirmed: any records from 2 on, from 10 ms\n"
+  })
+}
+
+test "a page that lost a sector is a gap, though its payloads have their own CRCs" with scenarios {
+  (new, before) = (full_of_readings(7, "boot000066"), full_of_readings(6, "boot000066"))
+  with_log(with_lost_sectors(new, before, [1]) + impact_page("impact 239"), () => {
+    gap = "missing: records 0 to 125, between 0 ms and 126 ms\n"
+    expect run_command(salvage_7) == CommandResult {
+      stdout: "flight 7: salvaged 2 records from 1 page\nleft out: 2,048 bytes torn or blank\n{gap}",
+    }
+
+    expect run_command("find store")
+      == CommandResult { stdout: "126 126 motor 2 stalled\n127 127 impact 239\n", stderr: gap }
   })
 }
 

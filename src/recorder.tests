@@ -22,12 +22,42 @@ pub fn with_other_payload(flight: Flight, number: Int) -> List<u8> {
   page.encode(other) else panic("it's no longer than it was")
 }
 
+fn framed(reading: [u8]) -> List<u8> { concat([reading, crc.crc64(0, reading).le_bytes()]) }
+
 // Flight 7's first page, whose one payload ends with its own CRC-64, as a sensor's frame might. The
 // page's checksum is then the same for all readings of one size.
 pub fn with_framed_reading(reading: [u8]) -> List<u8> {
-  payload = concat([reading, crc.crc64(0, reading).le_bytes()])
-  records = [Record { time: 0, payload }]
+  records = [Record { time: 0, payload: framed(reading) }]
   page.encode(Page { flight: 7, first_sequence: 0, is_last: true, records }) else panic("it fits")
+}
+
+// A page of 126 records of 16 bytes, so that a sector holds 32 of them. Each after the first has a
+// 2-byte reading and its CRC-64. Flights 6 and 7 have none of those readings in common.
+pub fn full_of_readings(flight: Flight, first_payload: Str) -> List<u8> {
+  records = List.filled_by(126, i => Record {
+    time: u32(i),
+    payload: if i == 0 { first_payload.bytes } else { frames[32 * (7 - flight) + i % 32] },
+  })
+
+  page.encode(Page { flight, first_sequence: 0, is_last: false, records }) else panic("it fits")
+}
+
+// The 64 readings that are ASCII, along with their CRC-64.
+const frames: List<List<u8>> = ascii_frames()
+
+fn ascii_frames() -> List<List<u8>> {
+  readings = List.filled_by(128 * 128, n => [u8(n / 128), u8(n % 128)])
+  readings.map(reading => framed(reading)).filter(frame => frame.is_ascii())
+}
+
+// The page that follows `full_of_readings` in flight 7, and closes it.
+pub fn impact_page(last_payload: Str) -> List<u8> {
+  records = [
+    Record { time: 126, payload: "motor 2 stalled".bytes },
+    Record { time: 127, payload: last_payload.bytes },
+  ]
+
+  page.encode(Page { flight: 7, first_sequence: 126, is_last: true, records }) else panic("it fits")
 }
 
 // Gives the bytes a right checksum, as a recorder with a bug would.
@@ -39,6 +69,11 @@ pub fn resealed(take bytes: List<u8>) -> List<u8> {
 // What's left when a write stops after `written` bytes.
 pub fn torn(new: [u8], before: [u8], written: Int) -> List<u8> {
   new[..written] + before[written..]
+}
+
+// What's left when some of a write's four sectors never reach the disk.
+pub fn with_lost_sectors(new: [u8], before: [u8], lost: [Int]) -> List<u8> {
+  List.filled_by(page.size, at => if lost.has(at / 512) { before[at] } else { new[at] })
 }
 
 pub fn erased() -> List<u8> { List.filled(page.size, u8(0xff)) }
