@@ -1,4 +1,6 @@
-import ./recorder { resealed }
+import random
+import xxh
+import ./recorder { resealed, with_lost_sectors }
 
 fn full_page(flight: Flight) -> List<u8> {
   records = [Record { time: 5, payload: List.filled(2019, u8(flight)) }]
@@ -44,6 +46,50 @@ test "a page that's torn at any byte is refused, whatever was there before" {
       }
 
       expect decode(written[..at]) is none
+    }
+  }
+}
+
+// The checksum that a sensor puts after each of its readings.
+type Framing = bare | crc32 | crc64 | xxh64
+
+fn Framing.of(self, reading: [u8]) -> List<u8> {
+  match self {
+    :bare => reading
+    :crc32 => concat([reading, crc.crc32(0, reading).le_bytes()])
+    :crc64 => concat([reading, crc.crc64(0, reading).le_bytes()])
+    :xxh64 => concat([reading, xxh.xxh64(reading).le_bytes()])
+  }
+}
+
+type ReadingSize = Int where 1 <= it <= 600
+
+// Fills a page with readings. They change only now and then, as a sensor's do, so that a sector's
+// edge often falls where two flights agree.
+fn page_of_readings(flight: Flight, framing: Framing, length: ReadingSize, seed: Int) -> List<u8> {
+  var rng = random.new(seed)
+  records = List.filled_by(2025 / (14 + length), i => {
+    reading = List.filled(length, if rng.below(2) == 0 { u8(flight) } else { 0 })
+    Record { time: u32(i), payload: framing.of(reading) }
+  })
+
+  encode(Page { flight, first_sequence: 0, is_last: false, records }) else panic("it fits")
+}
+
+test "a page that lost any of its sectors is refused, whatever checksums its payloads have" (
+  length: ReadingSize,
+  seed: Int,
+) {
+  for framing in Framing.all {
+    written = page_of_readings(7, framing, length, seed)
+    expect decode(written) is not none
+    leftover = page_of_readings(6, framing, length, seed)
+    for before in [leftover, List.filled(size, u8(0)), List.filled(size, u8(0xff))] {
+      for choice in 0..16 {
+        lost = [0, 1, 2, 3].filter(sector => ((choice >> sector) & 1) == 1)
+        torn = with_lost_sectors(written, before, lost)
+        if torn != written and torn != before { expect decode(torn) is none }
+      }
     }
   }
 }
