@@ -1,12 +1,6 @@
 # Notes
 
 ## Open questions about the spec
-- **Can a payload hold its own CRC-64/XZ, and can a write lose its middle?** If both can happen,
-  rule 2 can be broken with no warning, because the page's CRC-64 is blind to such payloads. Take a
-  page of 126 records, each a 2-byte reading and its CRC-64. If bytes 512 to 1,023 still hold an
-  earlier flight's page of the same shape and times, 32 of that flight's records are salvaged. Those
-  bytes are a valid page, so only a new format can cure it, with a checksum that isn't a CRC. That
-  means changing the recorder, so the format was left as it is.
 - **Can the recorder use a flight number twice?** The format says that it can't. If two intact pages
   of the named flight contradict each other, that promise was broken and nothing tells which is the
   leftover, so the salvage is refused. A leftover with the same number that contradicts nothing
@@ -20,7 +14,10 @@
 ## Rules that must always hold
 1. My copy of the log is never modified.
 2. No record of another flight or of a torn page enters the result, however well it fits a hole.
-3. Every record on an intact page of my flight is salvaged, once, and a lookup by its time finds it.
+   In the new format, that holds whichever sectors were lost and whatever checksums the payloads
+   carry. In the old one, a page is taken to be whole if its CRC-64 is right.
+3. Every record on an intact page of my flight, in either format, is salvaged, once, and a lookup by
+   its time finds it.
 4. Every gap is listed: each record is either in the store or in exactly one gap, and the ending is
    a gap unless the flight's own last page was salvaged.
 5. Whenever the salvage is killed, the index never points to a record that isn't there.
@@ -31,7 +28,9 @@
 - A flight with no intact page is a failure and makes no store, since its number may be a typo. The
   message names the flights that the log does have.
 - Any flight in the log can be named, and not only the latest.
-- Pages may be in any order and at any byte offset. Identical copies of a page count once.
+- Pages may be in any order and at any byte offset. Identical copies of a page count once. Two
+  that differ only in their format aren't identical, so they contradict each other.
+- A page is judged only by the checksum that its own first four bytes call for.
 - A page with a right checksum that breaks the format is treated as torn. That includes one with
   anything but zeros after its records.
 - The log has to be a file that can be read at any offset, so a pipe is refused. A named pipe is
@@ -49,4 +48,4 @@
 - `find` writes its gaps after its records, and fails if it can't. So a lookup that doesn't exit
   with 0, as when `head` cuts it short, may not have warned of them.
 - `find` prints a backslash, and any byte that isn't printable ASCII, as `\xNN`.
-- `sample` never overwrites a file.
+- `sample` writes only the new format, and never overwrites a file.

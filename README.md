@@ -25,12 +25,14 @@ Unless the page with which the recorder closed the flight survived, the last gap
 If a salvage is interrupted, run it again. The exit code is 0 for success, even with gaps, 1 for a
 failure and 2 for a wrong command line. A log of 2 GB took about 2 seconds and 100 MB of memory.
 
-The log's format is described in src/page.stet, and the store's in src/store.stet.
+A log or a flight may mix pages of the new format, `FLG2`, and of the old one, `FLG1`. They're
+described in src/page.stet, and the store's format in src/store.stet.
 
 ## How sure is it?
 **Proved**
-- The page decoder accepts exactly the pages that have a right checksum and keep the format. It
-  reads each record as the format says, and no bytes can crash it.
+- The page decoder accepts exactly the pages that keep either format, and have the checksum that
+  their first four bytes call for. It reads each record as the format says, and no bytes can crash
+  it.
 - If the log doesn't change while it's read, the index that's saved has an entry for every intact
   page of the flight, at whatever offset, once and in order, and no other. An entry has its page's
   own sequence numbers, first and last times, closing mark, checksum and digest.
@@ -51,11 +53,11 @@ The log's format is described in src/page.stet, and the store's in src/store.ste
   after finding that the log isn't inside the store's folder.
 
 **Where the proofs stop**
-- A torn page is known by its checksum, and has about one chance in 2^64 of passing. But if payloads
-  hold their own CRC-64, a page whose middle wasn't written can pass, with an earlier flight's
-  records in it.
+- A torn page is known by its checksum, and has about one chance in 2^64 of passing. But in the old
+  format, if payloads hold their own CRC-64, a page whose middle wasn't written can pass, with
+  another flight's records in it. Nothing can tell that such a page is torn.
 - A flight is known by its number. If the recorder used one twice, the two flights can be mixed with
-  no warning. NOTES.md has more on this and on torn pages.
+  no warning. NOTES.md has more on this.
 - Pages are told apart by a 64-bit digest, so two have about one chance in 2^64 of passing for the
   same one. Neither the checksum nor the digest is a defense against forgery.
 - They follow a page as far as the call of `add_page`, and a record as far as `visit_record`. Those
@@ -73,6 +75,8 @@ The log's format is described in src/page.stet, and the store's in src/store.ste
   that you name, and all that's printed. The records and gaps are compared with models, on generated
   mixes of damage. Those have full pages, pages of 1 to 337 records, empty payloads, ties, and the
   highest times and sequence numbers. The counts of what was left out only have examples.
+- That a new page is refused whichever of its four sectors were lost, with payloads that carry a
+  CRC-32, a CRC-64, an XXH64 or no checksum.
 - That a kill, a power cut or a failing disk leaves a whole store or one with no index, and that a
   rerun then gives the same files, byte for byte. This is simulated at the file operations, and
   tried with real kills on a log of 200 MB. That test fails unless kills land while the records are

@@ -13,8 +13,9 @@ pub data Entry {
   is_last: Bool,
   checksum: u64,
 
-  // The XXH64 of the page, which tells it from others. The checksum can't, since it's blind to any
-  // part of a payload that's followed by its own CRC-64. Only an older release's index has none.
+  // The XXH64 of the page, which tells it from others. The old format's checksum can't, since it's
+  // blind to any part of a payload that's followed by its own CRC-64. Only an older release's index
+  // has none.
   digest: u64? = none,
 } where count >= 1, first_time <= last_time
 

@@ -1,24 +1,34 @@
 // The recorder's page format. A page is 2,048 bytes, and its numbers are little-endian:
 //
-//   at 0      "FLG1"
+//   at 0      "FLG2"
 //   at 4      u32  the flight's number, which the recorder never uses again
 //   at 8      u32  the sequence number of the page's first record. Each flight counts from 0
 //   at 12     u16  how many records the page has, which is at least 1
 //   at 14     u8   1 if the recorder closed the flight with this page, and otherwise 0
 //   at 15     the records, and then zeros
-//   at 2,040  u64  the CRC-64/XZ of all the bytes before it
+//   at 2,040  u64  the XXH64, with seed 0, of all the bytes before it
 //
 // A record is a u32 time, a u16 size and a payload of that size. It never spans two pages.
 //
 // One checksum covers the header and the records, so a torn page can't pass off an earlier flight's
-// records under a new flight's header, except as the first question in NOTES.md describes.
+// records under a new flight's header.
+//
+// A page in the old format begins with "FLG1", and has a CRC-64/XZ in place of the XXH64. That's
+// blind to a payload that ends with its own CRC-64, so it can miss a torn write. Such pages are
+// read, and never written.
 import crc
+import xxh
 
 must not panic
 
 pub const size = 2048
-pub const magic = "FLG1"
 
+// How a page of either format begins. The next byte says which it is.
+pub const magic = "FLG"
+
+const format_at = 3
+const old_format: u8 = '1'
+const new_format: u8 = '2'
 const flight_at = 4
 const first_sequence_at = 8
 const count_at = 12
@@ -40,9 +50,11 @@ pub data Page { flight: Flight, first_sequence: u32, is_last: Bool, records: Lis
 
 // The spec functions spell out the format's numbers, so that they share no slip with the code.
 
-// What "not torn" means.
+// What "not torn" means: it has the checksum that its first four bytes call for.
 pub spec fn is_whole(bytes: [u8]) -> Bool {
-  bytes.size == 2048 and bytes.le64(2040) == crc.crc64(0, bytes[..2040])
+  bytes.size == 2048
+    and ((appears_at(bytes, "FLG1", 0) and bytes.le64(2040) == crc.crc64(0, bytes[..2040]))
+      or (appears_at(bytes, "FLG2", 0) and bytes.le64(2040) == xxh.xxh64(bytes[..2040], 0)))
 }
 
 pub spec fn is_of_flight(bytes: [u8], flight: Flight) -> Bool { bytes.le32(4) == flight }
@@ -84,11 +96,7 @@ spec fn has_sound_records(bytes: [u8]) -> Bool {
 
 // A page that's whole, and keeps every rule of the format.
 pub spec fn is_intact(bytes: [u8]) -> Bool {
-  is_whole(bytes)
-    and appears_at(bytes, "FLG1", 0)
-    and count_of(bytes) >= 1
-    and bytes[14] <= 1
-    and has_sound_records(bytes)
+  is_whole(bytes) and count_of(bytes) >= 1 and bytes[14] <= 1 and has_sound_records(bytes)
 }
 
 // Whether the page has just what the bytes say.
@@ -107,7 +115,13 @@ pub fn decode(bytes: [u8]) -> Page? {
   claim never panics
 
   if bytes.size != size or not bytes.starts_with(magic) { return none }
-  if stored_checksum(bytes) != crc.crc64(0, bytes[..checksum_at]) { return none }
+  checksum = match bytes[format_at] {
+    page.old_format => crc.crc64(0, bytes[..checksum_at])
+    page.new_format => xxh.xxh64(bytes[..checksum_at])
+    else => return none
+  }
+
+  if stored_checksum(bytes) != checksum { return none }
   if bytes[is_last_at] > 1 { return none }
 
   records = try decode_records(bytes)
@@ -160,6 +174,7 @@ pub fn stored_checksum(bytes: [u8]) -> u64 {
 // Writes a page as the recorder does. Returns none if its records don't fit.
 pub fn encode(page: Page) -> List<u8>? {
   var bytes = copy magic.bytes
+  bytes.push(new_format)
   bytes.put_le32(page.flight)
   bytes.put_le32(page.first_sequence)
   bytes.put_le16(try u16.of(page.records.size))
@@ -172,6 +187,6 @@ pub fn encode(page: Page) -> List<u8>? {
   }
 
   bytes.grow_to(checksum_at, 0)
-  bytes.put_le64(crc.crc64(0, bytes))
+  bytes.put_le64(xxh.xxh64(bytes))
   bytes
 }

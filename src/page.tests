@@ -1,10 +1,11 @@
 import random
 import xxh
-import ./recorder { resealed, with_lost_sectors }
+import ./recorder { Format, in_format, resealed, with_lost_sectors }
 
-fn full_page(flight: Flight) -> List<u8> {
+fn full_page(flight: Flight, format: Format) -> List<u8> {
   records = [Record { time: 5, payload: List.filled(2019, u8(flight)) }]
-  encode(Page { flight, first_sequence: 0, is_last: false, records }) else panic("it fits")
+  full = Page { flight, first_sequence: 0, is_last: false, records }
+  in_format(format, encode(full) else panic("it fits"))
 }
 
 fn two_records() -> Page {
@@ -13,7 +14,7 @@ fn two_records() -> Page {
 }
 
 test "the format, worked by hand" {
-  var expected = copy "FLG1".bytes
+  var expected = copy "FLG2".bytes
   expected.extend([7, 0, 0, 0, 9, 0, 0, 0, 2, 0, 1])
   expected.extend([2, 1, 0, 0, 2, 0, 'h', 'i'])
   expected.extend([3, 1, 0, 0, 0, 0])
@@ -22,6 +23,17 @@ test "the format, worked by hand" {
 
   expect encode(two_records()) == expected
   expect decode(expected) == two_records()
+  expect decode(in_format(:flg1, expected)) == two_records()
+}
+
+test "a page is judged only by the checksum that its first four bytes call for" {
+  for format in Format.all {
+    for digit in 0..256 {
+      var bytes = full_page(1, format)
+      bytes[3] = u8(digit)
+      expect (decode(resealed(bytes, format)) is not none) == (digit == format.digit)
+    }
+  }
 }
 
 test "decoding undoes encoding" (unsorted: Page) {
@@ -32,14 +44,14 @@ test "decoding undoes encoding" (unsorted: Page) {
 }
 
 test "a record may fill the page, and no more" {
-  expect decode(full_page(1)) is not none
+  expect decode(full_page(1, each(Format.all))) is not none
   records = [Record { time: 0, payload: List.filled(2020, u8(0)) }]
   expect encode(Page { ..two_records(), records }) is none
 }
 
 test "a page that's torn at any byte is refused, whatever was there before" {
-  written = full_page(2)
-  for before in [full_page(1), List.filled(size, u8(0)), List.filled(size, u8(0xff))] {
+  (written, leftover) = (full_page(2, each(Format.all)), full_page(1, each(Format.all)))
+  for before in [leftover, List.filled(size, u8(0)), List.filled(size, u8(0xff))] {
     for at in 0..size {
       for torn in [written[..at] + before[at..], before[..at] + written[at..]] {
         if torn != written and torn != before { expect decode(torn) is none }
@@ -76,6 +88,10 @@ fn page_of_readings(flight: Flight, framing: Framing, length: ReadingSize, seed:
   encode(Page { flight, first_sequence: 0, is_last: false, records }) else panic("it fits")
 }
 
+fn sets_of_sectors() -> List<List<Int>> {
+  List.filled_by(16, bits => [0, 1, 2, 3].filter(sector => ((bits >> sector) & 1) == 1))
+}
+
 test "a page that lost any of its sectors is refused, whatever checksums its payloads have" (
   length: ReadingSize,
   seed: Int,
@@ -85,8 +101,7 @@ test "a page that lost any of its sectors is refused, whatever checksums its pay
     expect decode(written) is not none
     leftover = page_of_readings(6, framing, length, seed)
     for before in [leftover, List.filled(size, u8(0)), List.filled(size, u8(0xff))] {
-      for choice in 0..16 {
-        lost = [0, 1, 2, 3].filter(sector => ((choice >> sector) & 1) == 1)
+      for lost in sets_of_sectors() {
         torn = with_lost_sectors(written, before, lost)
         if torn != written and torn != before { expect decode(torn) is none }
       }
@@ -94,16 +109,33 @@ test "a page that lost any of its sectors is refused, whatever checksums its pay
   }
 }
 
+test "a new page that's torn over an old one never passes for the new flight's" (
+  length: ReadingSize,
+  seed: Int,
+) {
+  written = page_of_readings(7, :crc64, length, seed)
+  before = in_format(:flg1, page_of_readings(6, :crc64, length, seed))
+  for lost in sets_of_sectors() {
+    torn = with_lost_sectors(written, before, lost)
+
+    // With its first and last sectors lost, it's flight 6's old page, whose checksum may pass.
+    if torn != written and decode(torn) is some(found) {
+      expect found.flight == 6 and lost.has(0) and lost.has(3)
+    }
+  }
+}
+
 test "a flipped bit in any byte is refused" {
+  format = each(Format.all)
   for at in 0..size {
-    var bytes = full_page(1)
+    var bytes = full_page(1, format)
     bytes[at] ^= u8(1) << (at % 8)
     expect decode(bytes) is none
   }
 }
 
 table Malformed       | at: Int | byte: u8 {
-  other_magic         | 3       | '2'
+  other_magic         | 3       | '3'
   no_records          | 12      | 0
   too_many            | 13      | 9
   unknown_flag        | 14      | 2
@@ -115,14 +147,15 @@ table Malformed       | at: Int | byte: u8 {
 }
 
 test "a right checksum doesn't excuse a page that breaks the format" {
-  malformed = each(Malformed.all)
-  var bytes = encode(two_records()) else panic("it fits")
+  (malformed, format) = (each(Malformed.all), each(Format.all))
+  var bytes = in_format(format, encode(two_records()) else panic("it fits"))
   bytes[malformed.at] = malformed.byte
-  expect decode(resealed(bytes)) is none
+  expect decode(resealed(bytes, format)) is none
 }
 
 test "a full page can't claim one more record" {
-  var bytes = full_page(1)
+  format = each(Format.all)
+  var bytes = full_page(1, format)
   bytes[12] = 2
-  expect decode(resealed(bytes)) is none
+  expect decode(resealed(bytes, format)) is none
 }

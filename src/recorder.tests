@@ -1,6 +1,7 @@
 // Makes pages for the tests. Every flight has the same sequence numbers and times, so an earlier
 // flight's page fits a later flight's hole perfectly.
 import crc
+import xxh
 import ./page { Flight, Page, Record }
 
 // Page n has records 2n and 2n + 1, at 10n and 10n + 10 ms, so neighboring pages share a time.
@@ -24,11 +25,12 @@ pub fn with_other_payload(flight: Flight, number: Int) -> List<u8> {
 
 fn framed(reading: [u8]) -> List<u8> { concat([reading, crc.crc64(0, reading).le_bytes()]) }
 
-// Flight 7's first page, whose one payload ends with its own CRC-64, as a sensor's frame might. The
-// page's checksum is then the same for all readings of one size.
+// Flight 7's first page, whose one payload ends with its own CRC-64, as a sensor's frame might.
+// It's in the old format, whose checksum is then the same for all readings of one size.
 pub fn with_framed_reading(reading: [u8]) -> List<u8> {
   records = [Record { time: 0, payload: framed(reading) }]
-  page.encode(Page { flight: 7, first_sequence: 0, is_last: true, records }) else panic("it fits")
+  first = Page { flight: 7, first_sequence: 0, is_last: true, records }
+  in_format(:flg1, page.encode(first) else panic("it fits"))
 }
 
 // A page of 126 records of 16 bytes, so that a sector holds 32 of them. Each after the first has a
@@ -60,9 +62,25 @@ pub fn impact_page(last_payload: Str) -> List<u8> {
   page.encode(Page { flight: 7, first_sequence: 126, is_last: true, records }) else panic("it fits")
 }
 
-// Gives the bytes a right checksum, as a recorder with a bug would.
-pub fn resealed(take bytes: List<u8>) -> List<u8> {
-  bytes.store_le64(2040, crc.crc64(0, bytes[..2040]))
+pub table Format | digit: u8 {
+  flg1           | '1'
+  flg2           | '2'
+}
+
+// The same page, as a recorder with this format writes it.
+pub fn in_format(format: Format, take bytes: List<u8>) -> List<u8> {
+  bytes[3] = format.digit
+  resealed(bytes, format)
+}
+
+// Gives the bytes a format's checksum, whatever they hold, as a recorder with a bug would.
+pub fn resealed(take bytes: List<u8>, format: Format = :flg2) -> List<u8> {
+  checksum = match format {
+    :flg1 => crc.crc64(0, bytes[..2040])
+    :flg2 => xxh.xxh64(bytes[..2040])
+  }
+
+  bytes.store_le64(2040, checksum)
   bytes
 }
 

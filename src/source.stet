@@ -128,7 +128,7 @@ proof fn no_page_is_skipped(chunk: [u8], start: Int, at: Int, distance: Int) {
   claim every contents: List<u8> {
     if appears_at(contents, chunk, start)
         and at + distance + 3 <= chunk.size
-        and every j in 0..distance { not appears_at(chunk[at..], "FLG1", j) } {
+        and every j in 0..distance { not appears_at(chunk[at..], "FLG", j) } {
       every offset in start + at..start + at + distance {
         not page.is_intact(window(contents, offset))
       }
@@ -140,7 +140,7 @@ proof fn no_page_is_skipped(chunk: [u8], start: Int, at: Int, distance: Int) {
       if appears_at(contents, chunk, start)
           and at + distance + 3 <= chunk.size
           and page.is_intact(window(contents, offset)) {
-        appears_at(chunk[at..], "FLG1", offset - start - at)
+        appears_at(chunk[at..], "FLG", offset - start - at)
       }
     }
   }

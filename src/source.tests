@@ -1,5 +1,5 @@
 import system { FakeDisk }
-import ./recorder { erased, recorded, torn }
+import ./recorder { Format, erased, in_format, recorded, torn }
 
 with Fs, Disk, FileInfo, FileControl = FakeDisk.new()
 
@@ -33,7 +33,8 @@ test "a page is found once, wherever the edge of a chunk falls" {
   lost = each(0, 1, 3, 2044, 2047)
   chunk_size = each(1, 3, 2047, 2048, 2049, 4096, 1 << 20)
   cut_short = recorded(7, 1)[..lost]
-  found = survey_of(concat([recorded(7, 0), cut_short, recorded(7, 2)]), chunk_size)
+  last = in_format(each(Format.all), recorded(7, 2))
+  found = survey_of(concat([recorded(7, 0), cut_short, last]), chunk_size)
   expect found.firsts() == [0, 4]
   expect found.unreadable_bytes == lost
 }

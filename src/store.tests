@@ -1,7 +1,7 @@
 import codec
 import crc
 import system { FakeDisk }
-import ./recorder { recorded, torn, with_other_payload }
+import ./recorder { Format, in_format, recorded, torn, with_other_payload }
 
 with Fs, Disk, FileInfo, FileControl = FakeDisk.new()
 
@@ -9,12 +9,14 @@ fn entry_of(bytes: [u8]) -> Entry {
   Entry.of(page.decode(bytes) else panic("it's intact"), bytes)
 }
 
-fn index_of(flight: Flight, numbers: [Int]) -> Index {
-  Index.of(flight, numbers.map(number => entry_of(recorded(flight, number))))
+fn index_of(flight: Flight, numbers: [Int], format: Format = :flg2) -> Index {
+  Index.of(flight, numbers.map(number => entry_of(in_format(format, recorded(flight, number)))))
 }
 
-fn save_pages(flight: Flight, numbers: [Int]) {
-  save("store", index_of(flight, numbers), entry => recorded(flight, entry.first_sequence / 2))
+fn save_pages(flight: Flight, numbers: [Int], format: Format = :flg2) {
+  save("store", index_of(flight, numbers, format), entry => {
+    in_format(format, recorded(flight, entry.first_sequence / 2))
+  })
 }
 
 fn payloads(from: Time = 0, to: Time = 1000) -> Text {
@@ -80,14 +82,18 @@ test "a store from before digests still answers, and the same salvage adds them"
     + "e346a48ad7b7054a02defd6a915ac1ab30"
   io.make_folders("store")
   io.save("store/time.index", codec.from_hex(older_index) else panic("it's hex"))
-  expect payloads_from(recorded(7, 0) + recorded(7, 2)) == "f7r0 f7r1 f7r4 f7r5"
-  expect payloads_from(recorded(7, 0) + with_other_payload(7, 2)) fails StoreError.damaged_records
-  expect save_pages(7, [0, 1]) fails StoreError.holds_another_salvage(7)
-  expect save_pages(7, [0, 2, 3]) fails StoreError.holds_another_salvage(7)
+  first = in_format(:flg1, recorded(7, 0))
+  expect payloads_from(first + in_format(:flg1, recorded(7, 2))) == "f7r0 f7r1 f7r4 f7r5"
+  expect payloads_from(
+    first + in_format(:flg1, with_other_payload(7, 2))
+  ) fails StoreError.damaged_records
+  expect save_pages(7, [0, 1], :flg1) fails StoreError.holds_another_salvage(7)
+  expect save_pages(7, [0, 2, 3], :flg1) fails StoreError.holds_another_salvage(7)
+  expect save_pages(7, [0, 2], :flg2) fails StoreError.holds_another_salvage(7)
 
-  save_pages(7, [0, 2])
+  save_pages(7, [0, 2], :flg1)
   expect payloads() == "f7r0 f7r1 f7r4 f7r5"
-  expect Store.open("store").index == index_of(7, [0, 2])
+  expect Store.open("store").index == index_of(7, [0, 2], :flg1)
 }
 
 test "a damaged index is neither used nor overwritten" {
@@ -100,8 +106,8 @@ test "a damaged index is neither used nor overwritten" {
 type Padding = Int where 0 <= it <= 1990
 type Readings = List<(u8, u8)> where it.size <= 20
 
-// A page with a reading somewhere in its payload. If the reading is followed by its own CRC-64, the
-// page's checksum doesn't depend on it.
+// A page with a reading somewhere in its payload. If the reading is followed by its own CRC-64, an
+// old page's checksum doesn't depend on it.
 fn page_with(padding: Padding, reading: [u8], is_framed: Bool) -> List<u8> {
   var payload = List.filled(padding, u8('.')) + reading
   if is_framed { payload.put_le64(crc.crc64(0, reading)) }
@@ -114,8 +120,8 @@ test "one page passes for another only if all their bytes are the same" (
   readings: Readings,
   is_framed: Bool,
 ) {
-  mine = page_with(padding, readings.map(pair => pair.0), is_framed)
-  other = page_with(padding, readings.map(pair => pair.1), is_framed)
+  mine = in_format(each(Format.all), page_with(padding, readings.map(pair => pair.0), is_framed))
+  other = in_format(each(Format.all), page_with(padding, readings.map(pair => pair.1), is_framed))
   salvaged = Index.of(7, [entry_of(mine)])
   save("store", salvaged, _ => mine)
 

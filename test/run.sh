@@ -59,6 +59,8 @@ expect_text err "inside the store's folder"
 cmp inner/records.pages original
 
 # The slowest kind of log, where a page seems to begin every four bytes.
-yes FLG1 | tr -d '\n' | head -c 4000000 | cat - original > noisy.log
-expect_exit 0 "$PROGRAM" salvage noisy.log --flight 7 --into noisy
-diff -r flight7 noisy
+for magic in FLG1 FLG2; do
+  yes "$magic" | tr -d '\n' | head -c 4000000 | cat - original > noisy.log
+  expect_exit 0 "$PROGRAM" salvage noisy.log --flight 7 --into "$magic"
+  diff -r flight7 "$magic"
+done
