@@ -23,6 +23,7 @@
 5. Whenever the salvage is killed, the index never points to a record that isn't there.
 6. Running it again gives the same result as a salvage that was never interrupted.
 7. A finished salvage is never replaced by a different one.
+8. A salvage that took in any page in the old format says so.
 
 ## Other rules
 - A flight with no intact page is a failure and makes no store, since its number may be a typo. The

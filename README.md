@@ -28,6 +28,14 @@ failure and 2 for a wrong command line. A log of 2 GB took about 2 seconds and 1
 A log or a flight may mix pages of the new format, `FLG2`, and of the old one, `FLG1`. They're
 described in src/page.stet, and the store's format in src/store.stet.
 
+**An old page can be torn and still pass.** If its payloads hold their own CRC-64 and its middle
+wasn't written, it's salvaged with another flight's records in it, and nothing can tell. So if any
+old pages went into the store, `salvage` counts them just before the gaps, and still exits with 0:
+
+    warning: 2 pages in the old format, whose checksum can miss a torn write
+
+Repeats and other flights' pages aren't counted, and `find` and `gaps` don't repeat the warning.
+
 ## How sure is it?
 **Proved**
 - The page decoder accepts exactly the pages that keep either format, and have the checksum that
@@ -44,6 +52,8 @@ described in src/page.stet, and the store's format in src/store.stet.
 - The records file is given one page for each entry, in order, and it's the page that the entry
   describes. This salvage's index is only written after all of them have been saved durably, and a
   salvage only succeeds once the index has been too. An index decodes to what was encoded.
+- If any old page went into the store, the salvage's report has the words "in the old format". The
+  rest of that line, with its count, is only tested.
 - Records are only written if the store had no index or the same one. An index that's damaged or
   can't be read is never taken for none.
 - Whatever the records file holds, a lookup yields only records of the period, from intact pages of
@@ -53,9 +63,8 @@ described in src/page.stet, and the store's format in src/store.stet.
   after finding that the log isn't inside the store's folder.
 
 **Where the proofs stop**
-- A torn page is known by its checksum, and has about one chance in 2^64 of passing. But in the old
-  format, if payloads hold their own CRC-64, a page whose middle wasn't written can pass, with
-  another flight's records in it. Nothing can tell that such a page is torn.
+- A torn page is known by its checksum, and has about one chance in 2^64 of passing. The old format
+  has the exception above.
 - A flight is known by its number. If the recorder used one twice, the two flights can be mixed with
   no warning. NOTES.md has more on this.
 - Pages are told apart by a 64-bit digest, so two have about one chance in 2^64 of passing for the

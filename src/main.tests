@@ -1,4 +1,5 @@
 // These tests run the real main on a simulated machine.
+import codec
 import io
 import sim
 import server/scenarios {
@@ -6,8 +7,9 @@ import server/scenarios {
   write_file,
 }
 import ./flights { Crash, Plan }
+import ./page { Page }
 import ./recorder {
-  Fate, erased, full_of_readings, impact_page, left_in_log, recorded, resealed, torn,
+  Fate, erased, full_of_readings, impact_page, in_format, left_in_log, recorded, resealed, torn,
   with_framed_reading, with_lost_sectors, with_other_payload,
 }
 
@@ -84,6 +86,81 @@ test "a page that lost a sector is a gap, though its payloads have their own CRC
 
     expect run_command("find store")
       == CommandResult { stdout: "126 126 motor 2 stalled\n127 127 impact 239\n", stderr: gap }
+  })
+}
+
+fn lone_record(flight: Flight, sequence: u32, payload: Str, is_last: Bool = false) -> List<u8> {
+  records = [Record { time: 10 * sequence, payload: payload.bytes }]
+  page.encode(Page { flight, first_sequence: sequence, is_last, records }) else panic("it fits")
+}
+
+// These were worked out by another program.
+fn checksums(pages: [List<u8>]) -> List<Text> { pages.map(bytes => codec.hex(bytes[2040..])) }
+
+test "another flight's old page brings no warning" with scenarios {
+  pages: List<List<u8>> = [
+    in_format(:flg1, lone_record(6, 0, "leftover 57", is_last: true)),
+    full_of_readings(7, "boot000066"),
+    impact_page("impact 239"),
+  ]
+
+  expect checksums(pages) == ["7e3b604d3c4a6c7f", "4346342f07662b7c", "1851253f765d5254"]
+  with_log(pages.join([]), () => {
+    expect run_command(salvage_7) == CommandResult {
+      stdout: "flight 7: salvaged 128 records from 2 pages\nleft out: 1 page of flight 6\nno gaps\n",
+    }
+  })
+}
+
+test "an old page that may be torn is salvaged, and only the salvage warns" with scenarios {
+  new = in_format(:flg1, full_of_readings(7, "boot000033"))
+  before = in_format(:flg1, full_of_readings(6, "boot000033"))
+  closing = in_format(:flg1, impact_page("impact 167"))
+  expect checksums([new, closing]) == ["16147d1032226c51", "5948101e47110b6c"]
+  with_log(concat([with_lost_sectors(new, before, [1]), closing, closing]), () => {
+    report = """
+      flight 7: salvaged 128 records from 2 pages
+      left out: 1 repeated page
+      warning: 2 pages in the old format, whose checksum can miss a torn write
+      no gaps
+
+      """
+    expect run_command(salvage_7) == CommandResult { stdout: report }
+    expect run_command("find store --from 126")
+      == CommandResult { stdout: "126 126 motor 2 stalled\n127 127 impact 167\n" }
+    expect run_command("gaps store") == CommandResult { stdout: "no gaps\n" }
+
+    // A rerun warns again.
+    expect run_command(salvage_7) == CommandResult { stdout: report }
+  })
+}
+
+test "a flight may mix formats, but a page can't have the other's checksum" with scenarios {
+  pages: List<List<u8>> = [
+    in_format(:flg1, lone_record(7, 0, "armed 960")),
+    resealed(lone_record(7, 1, "climb 473"), :flg1),
+    resealed(in_format(:flg1, lone_record(7, 2, "hover 235")), :flg2),
+    lone_record(7, 3, "landed 185", is_last: true),
+  ]
+
+  expect checksums(pages)
+    == ["281e611528435c39", "307b76725e351151", "434d5b184f106661", "6d28086b33766b2c"]
+  with_log(pages.join([]), () => {
+    report = """
+      flight 7: salvaged 2 records from 2 pages
+      left out: 4,096 bytes torn or blank
+      warning: 1 page in the old format, whose checksum can miss a torn write
+      missing: records 1 to 2, between 0 ms and 30 ms
+
+      """
+    expect run_command(salvage_7) == CommandResult { stdout: report }
+  })
+}
+
+test "pages that differ only in their format contradict each other" with scenarios {
+  with_log(recorded(7, 0) + in_format(:flg1, recorded(7, 0)), () => {
+    expect run_command(salvage_7)
+      == failure("the pages that begin with records 0 and 0 contradict each other")
   })
 }
 

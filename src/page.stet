@@ -53,9 +53,11 @@ pub data Page { flight: Flight, first_sequence: u32, is_last: Bool, records: Lis
 // What "not torn" means: it has the checksum that its first four bytes call for.
 pub spec fn is_whole(bytes: [u8]) -> Bool {
   bytes.size == 2048
-    and ((appears_at(bytes, "FLG1", 0) and bytes.le64(2040) == crc.crc64(0, bytes[..2040]))
+    and ((is_old(bytes) and bytes.le64(2040) == crc.crc64(0, bytes[..2040]))
       or (appears_at(bytes, "FLG2", 0) and bytes.le64(2040) == xxh.xxh64(bytes[..2040], 0)))
 }
+
+pub spec fn is_old(bytes: [u8]) -> Bool { appears_at(bytes, "FLG1", 0) }
 
 pub spec fn is_of_flight(bytes: [u8], flight: Flight) -> Bool { bytes.le32(4) == flight }
 
@@ -162,6 +164,13 @@ fn decode_records(bytes: [u8]) -> List<Record>? {
   // Anything else here may be records that the count leaves out, and they'd be lost with no gap.
   if not zeros.starts_with(bytes[at..checksum_at]) { return none }
   records
+}
+
+pub fn has_old_format(bytes: [u8]) -> Bool {
+  proved require is_whole(bytes)
+  claim result == is_old(bytes)
+
+  bytes[format_at] == old_format
 }
 
 pub fn stored_checksum(bytes: [u8]) -> u64 {

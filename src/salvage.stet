@@ -44,6 +44,9 @@ pub fn run(log_path: Path, flight: Flight, store_path: Path) -> Text {
   // It never reports a salvage that wasn't saved.
   claim if succeeds { store.save(store_path) returned _ }
 
+  // A salvage that took in any old page says so.
+  claim if succeeds and store.is_old_page_added() { result.contains(" in the old format") }
+
   log = io.open(log_path)
   if io.is_within(log_path, store_path) { fail SalvageError.log_inside_store }
 
@@ -53,11 +56,11 @@ pub fn run(log_path: Path, flight: Flight, store_path: Path) -> Text {
   }
 
   salvaged = Index.of(flight, found.entries) catch pages { fail SalvageError.contradiction(pages) }
-  store.save(store_path, salvaged, entry => source.read_again(log, found, entry))
-  report(found, salvaged)
+  old_pages = store.save(store_path, salvaged, entry => source.read_again(log, found, entry))
+  report(found, salvaged, old_pages)
 }
 
-fn report(found: Survey, salvaged: Index) -> Text {
+fn report(found: Survey, salvaged: Index, old_pages: Int) -> Text {
   records = salvaged.record_count().with_noun("record", "records")
   var text = "flight {salvaged.flight}: salvaged {records} from {pages(salvaged.entries.size)}\n"
   for flight in found.other_flights.keys().sorted() {
@@ -71,6 +74,10 @@ fn report(found: Survey, salvaged: Index) -> Text {
 
   if found.unreadable_bytes > 0 {
     text += "left out: {found.unreadable_bytes.with_noun("byte", "bytes")} torn or blank\n"
+  }
+
+  if old_pages > 0 {
+    text += "warning: {pages(old_pages)} in the old format, whose checksum can miss a torn write\n"
   }
 
   text + Gaps.of(salvaged).listing()

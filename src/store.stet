@@ -35,7 +35,8 @@ StoreError is Shown {
 
 // Writes the store, with the bytes that `read_page` gives for each entry. Saving the same salvage
 // again rewrites both files, which mends damaged records and whatever a failed sync left.
-pub fn save(path: Path, salvaged: Index, read_page: fn(Entry) -> List<u8> fails io.Error) {
+// Returns how many of the pages are in the old format.
+pub fn save(path: Path, salvaged: Index, read_page: fn(Entry) -> List<u8> fails io.Error) -> Int {
   // The index is written only once the records are safely on the disk.
   claim before io.Folder.save(_, name, _, _, _) {
     name == index_name and io.Folder.save_with(path: records_name, durable: true) returned _
@@ -55,6 +56,9 @@ pub fn save(path: Path, salvaged: Index, read_page: fn(Entry) -> List<u8> fails 
 
   // Success means that the index is safely on the disk too.
   claim if succeeds { io.Folder.save(path: index_name, durable: true) returned _ }
+
+  // The count is above 0 exactly when an old page went in.
+  claim if succeeds { (result > 0) == is_old_page_added() }
 
   // Nothing is written over a different salvage.
   claim before io.Folder.save_with(_, name, _, _, _) {
@@ -81,8 +85,10 @@ pub fn save(path: Path, salvaged: Index, read_page: fn(Entry) -> List<u8> fails 
     fail StoreError.holds_another_salvage(existing.flight)
   }
 
-  folder.save_with(records_name, add => add_pages(add, salvaged, read_page))
+  var old_pages = 0
+  folder.save_with(records_name, add => { old_pages = add_pages(add, salvaged, read_page) })
   folder.save(index_name, salvaged.encode())
+  old_pages
 }
 
 // They differ in nothing, except that the saved index may have no digests.
@@ -98,15 +104,26 @@ fn add_pages(
   add: fn([u8]) fails io.Error,
   salvaged: Index,
   read_page: fn(Entry) -> List<u8> fails io.Error,
-) {
+) -> Int {
   claim before add_page(_, bytes, _) { is_next_page(salvaged, bytes) }
   claim if succeeds { add_page.calls.size == salvaged.entries.size }
+  claim if succeeds { (result > 0) == is_old_page_added() }
 
+  var old_pages = 0
   for entry in salvaged.entries {
+    invariant old_pages >= 0 and (old_pages > 0) == is_old_page_added()
+
     bytes = read_page(entry)
     if indexed_page(salvaged.flight, entry, bytes) is none { fail StoreError.log_changed }
     add_page(add, bytes, salvaged.flight)
+    if page.has_old_format(bytes) { old_pages += 1 }
   }
+
+  old_pages
+}
+
+pub spec fn is_old_page_added() -> Bool {
+  any add_page(_, bytes, _) returned _ { page.is_old(bytes) }
 }
 
 // Whether the bytes are the page of the first entry that has none in the records file yet.

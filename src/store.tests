@@ -14,7 +14,7 @@ fn index_of(flight: Flight, numbers: [Int], format: Format = :flg2) -> Index {
 }
 
 fn save_pages(flight: Flight, numbers: [Int], format: Format = :flg2) {
-  save("store", index_of(flight, numbers, format), entry => {
+  _ = save("store", index_of(flight, numbers, format), entry => {
     in_format(format, recorded(flight, entry.first_sequence / 2))
   })
 }
@@ -123,7 +123,7 @@ test "one page passes for another only if all their bytes are the same" (
   mine = in_format(each(Format.all), page_with(padding, readings.map(pair => pair.0), is_framed))
   other = in_format(each(Format.all), page_with(padding, readings.map(pair => pair.1), is_framed))
   salvaged = Index.of(7, [entry_of(mine)])
-  save("store", salvaged, _ => mine)
+  _ = save("store", salvaged, _ => mine)
 
   // In the same log, in a log that changes, in another log, and in the records file.
   (as_repeat, as_reread, as_rerun, as_stored) = (
