@@ -81,9 +81,10 @@ Repeats and other flights' pages aren't counted, and `find` and `gaps` don't rep
 
 **Only tested**
 - That a salvage of a good log succeeds, that the commands pass on their options and open the folder
-  that you name, and all that's printed. The records and gaps are compared with models, on generated
-  mixes of damage. Those have full pages, pages of 1 to 337 records, empty payloads, ties, and the
-  highest times and sequence numbers. The counts of what was left out only have examples.
+  that you name, and all that's printed. The records, gaps and warning are compared with models, on
+  generated mixes of damage. Those have both formats, full pages, pages of 1 to 337 records, empty
+  payloads, ties, and the highest times and sequence numbers. The counts of what was left out only
+  have examples.
 - That a new page is refused whichever of its four sectors were lost, with payloads that carry a
   CRC-32, a CRC-64, an XXH64 or no checksum.
 - That a kill, a power cut or a failing disk leaves a whole store or one with no index, and that a

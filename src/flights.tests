@@ -3,7 +3,7 @@
 import codec
 import random
 import ./page { Page, Record }
-import ./recorder { Fate, left_in_log }
+import ./recorder { Fate, Format, in_format, left_in_log }
 
 const highest = 4_294_967_295
 
@@ -18,10 +18,11 @@ pub type Shape =
   | one_long(Tick)  // One record fills the page.
   | crowded(Tick)   // As many records as there can be fill the page.
 
-type Pages = List<(Shape, Fate)> where 1 <= it.size <= 8
+type Pages = List<(Shape, Format, Fate)> where 1 <= it.size <= 8
 
 pub data Plan {
   pages: Pages,
+  leftovers: Format,
   landed: Bool,
   ends_at_highest_sequence: Bool,  // If so, all the records before these pages were lost.
   shuffle: Int,
@@ -52,15 +53,16 @@ pub data Survivor { sequence: Int, time: Int, payload: List<u8> }
 pub data Crash {
   log: List<u8> = [],
   intact_pages: List<List<u8>> = [],
+  old_pages: Int = 0,  // How many of those are in the old format.
   survivors: List<Survivor> = [],
   is_closed: Bool = false,  // The closing page survived.
 }
 
 pub fn Plan.crash(self) -> Crash {
-  total = @pages.sum(((shape, _)) => shape.records().size)
+  total = @pages.sum(((shape, _, _)) => shape.records().size)
   var sequence = if @ends_at_highest_sequence { highest + 1 - total } else { 0 }
   var crash = Crash {}, slots = List<List<u8>>(), time: u32 = 0
-  for number, (shape, fate) in @pages {
+  for number, (shape, format, fate) in @pages {
     survives = fate is :intact | :repeated
     var records = List<Record>()
     for i, (tick, payload) in shape.records() {
@@ -73,10 +75,11 @@ pub fn Plan.crash(self) -> Crash {
 
     is_last = @landed and number == @pages.size - 1
     written = Page { flight: 7, first_sequence: u32(sequence), is_last, records }
-    new = page.encode(written) else panic("it fits")
-    before = page.encode(Page { ..written, flight: 6 }) else panic("it fits")
+    new = in_format(format, page.encode(written) else panic("it fits"))
+    before = in_format(@leftovers, page.encode(Page { ..written, flight: 6 }) else panic("it fits"))
     slots.push(left_in_log(fate, new, before))
     if survives { crash.intact_pages.push(new) }
+    if survives and format == :flg1 { crash.old_pages += 1 }
     crash.is_closed = is_last and survives
     sequence += records.size
   }
@@ -105,6 +108,12 @@ pub fn Crash.records(self, from: Int = 0, to: Int = highest) -> Text {
   }
 
   text
+}
+
+pub fn Crash.warning(self) -> Text {
+  if @old_pages == 0 { return "" }
+  noun = if @old_pages == 1 { "page" } else { "pages" }
+  "warning: {@old_pages} {noun} in the old format, whose checksum can miss a torn write\n"
 }
 
 pub fn Crash.gaps(self, from: Int = 0, to: Int = highest) -> Text {

@@ -9,8 +9,8 @@ import server/scenarios {
 import ./flights { Crash, Plan }
 import ./page { Page }
 import ./recorder {
-  Fate, erased, full_of_readings, impact_page, in_format, left_in_log, recorded, resealed, torn,
-  with_framed_reading, with_lost_sectors, with_other_payload,
+  Fate, Format, erased, full_of_readings, impact_page, in_format, left_in_log, recorded, resealed,
+  torn, with_framed_reading, with_lost_sectors, with_other_payload,
 }
 
 const salvage_7 = "salvage log --flight 7 --into store"
@@ -161,6 +161,12 @@ test "pages that differ only in their format contradict each other" with scenari
   with_log(recorded(7, 0) + in_format(:flg1, recorded(7, 0)), () => {
     expect run_command(salvage_7)
       == failure("the pages that begin with records 0 and 0 contradict each other")
+  })
+}
+
+test "a warning counts old pages as the report's other lines do" with scenarios {
+  with_log(List.filled_by(1376, number => in_format(:flg1, recorded(7, number))).join([]), () => {
+    expect run_command(salvage_7).stdout.contains("\nwarning: 1,376 pages in the old format, ")
   })
 }
 
@@ -346,7 +352,8 @@ fn expect_salvage_of(crash: Crash, periods: [(Int, Int)]) {
 
     all_gaps = if crash.gaps() == "" { "no gaps\n" } else { crash.gaps() }
     expect salvaged.stdout.starts_with("flight 7: salvaged {crash.survivors.size.with_commas()} ")
-    expect salvaged.stdout.ends_with("\n{all_gaps}")
+    expect salvaged.stdout.ends_with("\n{crash.warning()}{all_gaps}")
+    expect salvaged.stdout.count("warning") == min(crash.old_pages, 1)
     expect read_file_bytes("store/records.pages") == crash.intact_pages.join([])
     expect run_command("gaps store") == CommandResult { stdout: all_gaps }
     expect run_command("find store")
@@ -366,16 +373,18 @@ test "pages of any shape go from the log through to find" (plan: Plan) with scen
 }
 
 test "the most extreme pages go from the log through to find" with scenarios {
+  format = each(Format.all)
   plan = Plan {
     pages: [
-      (:few([(:tie, [])]), :intact),
-      (:crowded(:tie), :intact),
-      (:few([(:next, "a".bytes), (:tie, []), (:next, []), (:tie, "b".bytes)]), :repeated),
-      (:one_long(:tie), :intact),
-      (:crowded(:next), :leftover),
-      (:few([(:leap, [0, 0xff]), (:to_highest, [])]), :intact),
-      (:crowded(:tie), :intact),
+      (:few([(:tie, [])]), format, :intact),
+      (:crowded(:tie), format, :intact),
+      (:few([(:next, "a".bytes), (:tie, []), (:next, []), (:tie, "b".bytes)]), format, :repeated),
+      (:one_long(:tie), format, :intact),
+      (:crowded(:next), format, :leftover),
+      (:few([(:leap, [0, 0xff]), (:to_highest, [])]), format, :intact),
+      (:crowded(:tie), format, :intact),
     ],
+    leftovers: format,
     landed: each(false, true),
     ends_at_highest_sequence: each(false, true),
     shuffle: 1,
@@ -465,6 +474,28 @@ test "a salvage finds as many records as a sample says are intact" (seed: Int) w
     expect run_command("salvage made --flight 7 --into store").exit_code == 0
     found = run_command("find store").stdout.lines().map(line => Text(line))
     expect intact == "{found.size}" and found.all(line => line.contains(" flight=7 "))
+  })
+}
+
+test "a sample has only new pages, and the damage that its seed always gave" with scenarios {
+  with_log([], () => {
+    expect run_command("sample --out made")
+      == CommandResult { stdout: "flight 7 crashed, and 1,376 of its records are intact\n" }
+    expect read_file_bytes("made") is some(made) and not made.contains("FLG1")
+
+    report = """
+      flight 7: salvaged 1,376 records from 43 pages
+      left out: 16 pages of flight 6
+      left out: 2 repeated pages
+      left out: 6,821 bytes torn or blank
+      missing: records 128 to 159, between 2540 ms and 3200 ms
+      missing: records 672 to 703, between 13420 ms and 14080 ms
+      missing: records 1120 to 1151, between 22380 ms and 23040 ms
+      missing: records 1280 to 1343, between 25580 ms and 26880 ms
+      ending unconfirmed: any records from 1536 on, from 30700 ms
+
+      """
+    expect run_command("salvage made --flight 7 --into store") == CommandResult { stdout: report }
   })
 }
 
