@@ -39,6 +39,16 @@ expect_text out '125 2500 flight=7 record=125 '
 expect_exit 1 sh -c '"$PROGRAM" find flight7 --from 2500 --to 2700 2> /dev/full'
 expect_exit 0 sh -c '"$PROGRAM" find flight7 --from 2500 --to 2500 2> /dev/full'
 
+# A lookup whose reader stops early still warns of all the period's gaps.
+expect_exit 0 "$PROGRAM" sample --out long.log --pages 2000
+expect_exit 0 "$PROGRAM" salvage long.log --flight 7 --into long
+expect_exit 0 "$PROGRAM" find long --from 2500
+expect_text err 'ending unconfirmed'
+{ "$PROGRAM" find long --from 2500 2> cut_gaps || echo $? > cut_code; } | head -5 > cut_records
+head -5 out | cmp - cut_records
+cmp err cut_gaps
+test "$(cat cut_code)" -eq 141
+
 # No link leads a write to the log.
 mkdir hard soft inner
 ln crash.log hard/records.pages
