@@ -45,6 +45,9 @@ fn run(command: Command) {
   claim if command is not :salvage(_, _) { salvage.run never called }
   claim if command is not :sample(_) { sample.write never called }
 
+  // Any other way to print ends the program at a closed pipe, with whatever it had left to say.
+  claim never uses Console except [io.write_stdout]
+
   match command {
     :salvage(log, options) =>
       io.write_stdout(salvage.run(log.path(), options.flight, options.into.path()))

@@ -4,7 +4,7 @@ import io
 import sim
 import server/scenarios {
   CommandResult, check_all_or_nothing, check_concurrent, main_host, read_file_bytes, run_command,
-  write_file,
+  start_command, write_file,
 }
 import ./flights { Crash, Plan }
 import ./page { Page }
@@ -343,6 +343,14 @@ test "any mix of damage gives what the model says" (
   })
 }
 
+// Runs a command whose reader has closed the pipe.
+fn run_unread(arguments: Str) -> CommandResult {
+  process = start_command(arguments)
+  process.close_output()
+  exit_code = process.wait_for_exit(1m) else panic("it ends")
+  CommandResult { exit_code, stdout: process.stdout(), stderr: process.stderr() }
+}
+
 // Salvages the log, and compares the store and each of the lookups with the model.
 fn expect_salvage_of(crash: Crash, periods: [(Int, Int)]) {
   with_log(crash.log, () => {
@@ -362,6 +370,11 @@ fn expect_salvage_of(crash: Crash, periods: [(Int, Int)]) {
     for (from, to) in periods {
       expect run_command("find store --from {from} --to {to}")
         == CommandResult { stdout: crash.records(from, to), stderr: crash.gaps(from, to) }
+
+      // With nobody reading the records, the gaps are the same.
+      exit_code = if crash.records(from, to) == "" { 0 } else { 141 }
+      expect run_unread("find store --from {from} --to {to}")
+        == CommandResult { exit_code, stderr: crash.gaps(from, to) }
     }
   })
 }
