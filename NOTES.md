@@ -46,7 +46,8 @@
 - A store from a release before digests still works, and knows its pages by their checksums alone
   until the salvage is run again. Such a release calls a newer store's index damaged.
 - `--from` and `--to` are both included. A gap includes the times of the records on either side.
-- `find` writes its gaps after its records, and fails if it can't. So a lookup that doesn't exit
-  with 0, as when `head` cuts it short, may not have warned of them.
+- `find` writes its gaps after its records, and exits with 1 if it can't. If the reader of the
+  records stopped early, it exits with 141 whether or not it could write them, since they may be
+  going to the same pipe. A lookup that fails on damage or on a full disk lists no gaps.
 - `find` prints a backslash, and any byte that isn't printable ASCII, as `\xNN`.
 - `sample` writes only the new format, and never overwrites a file.

@@ -22,6 +22,9 @@ Unless the page with which the recorder closed the flight survived, the last gap
 
     ending unconfirmed: any records from 1536 on, from 30700 ms
 
+If the reader of the records stops early, as `head` does, `find` stops printing them, still writes
+all of the period's gaps, and exits with 141.
+
 If a salvage is interrupted, run it again. The exit code is 0 for success, even with gaps, 1 for a
 failure and 2 for a wrong command line. A log of 2 GB took about 2 seconds and 100 MB of memory.
 
@@ -85,6 +88,7 @@ Repeats and other flights' pages aren't counted, and `find` and `gaps` don't rep
   generated mixes of damage. Those have both formats, full pages, pages of 1 to 337 records, empty
   payloads, ties, and the highest times and sequence numbers. The counts of what was left out only
   have examples.
+- That `find` still writes the gaps when the reader of its records has stopped.
 - That a new page is refused whichever of its four sectors were lost, with payloads that carry a
   CRC-32, a CRC-64, an XXH64 or no checksum.
 - That a kill, a power cut or a failing disk leaves a whole store or one with no index, and that a

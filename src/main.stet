@@ -9,6 +9,12 @@ import ./salvage
 import ./sample
 import ./store { Store }
 
+// What a shell reports for a program that was ended by a closed pipe.
+const reader_stopped_code = 141
+
+// About how many bytes of records are printed at a time.
+const batch_size = 16 * 1024
+
 // Files are changed in only these two ways, even by a command that's added later.
 claim never uses files except [files.read, salvage.run, sample.write]
 
@@ -40,7 +46,8 @@ SalvageOptions is cli.Cli { flight as "--flight NUMBER", into as "--into STORE" 
 Period is cli.Cli { from as "--from MS", to as "--to MS" }
 SampleOptions is cli.Cli { out as "--out LOG" }
 
-fn run(command: Command) {
+// Returns the exit code.
+fn run(command: Command) -> u8 {
   // Lookups take neither of them, so they change no file.
   claim if command is not :salvage(_, _) { salvage.run never called }
   claim if command is not :sample(_) { sample.write never called }
@@ -51,25 +58,53 @@ fn run(command: Command) {
   match command {
     :salvage(log, options) =>
       io.write_stdout(salvage.run(log.path(), options.flight, options.into.path()))
-    :find(folder, period) => print_records(Store.open(folder.path()), period)
+    :find(folder, period) => return find(Store.open(folder.path()), period)
     :gaps(folder) => io.write_stdout(Gaps.of(Store.open(folder.path()).index).listing())
     :sample(options) =>
       io.write_stdout(sample.write(options.out.path(), options.pages, options.seed))
   }
+
+  0
 }
 
 // Also warns of the gaps in the period, so that lost records aren't mistaken for silence.
-fn print_records(salvaged: Store, period: Period) {
-  io.with_stdout(add => {
-    salvaged.each_record(period.from, period.to, (sequence, record) => {
-      add(record_line(sequence, record))
-    })
-  })
+fn find(salvaged: Store, period: Period) -> u8 {
+  claim if succeeds { print_gaps called }
 
-  // The gaps are part of the answer, so they don't go to the log, which ignores a failed write.
-  for line in Gaps.of(salvaged.index).between(period.from, period.to).lines() {
-    if Stderr.write("{line}\n") is :failed(_) { fail error.other("the gaps couldn't be written") }
+  print_records(salvaged, period) catch io.Error { reason: :closed, .. } {
+    _ = print_gaps(salvaged, period)  // They may be going to the same pipe, as with `2>&1 | head`.
+    return reader_stopped_code
   }
+
+  if not print_gaps(salvaged, period) { fail error.other("the gaps couldn't be written") }
+  0
+}
+
+fn print_records(salvaged: Store, period: Period) {
+  var lines = ""
+  salvaged.each_record(period.from, period.to, (sequence, record) => {
+    lines += record_line(sequence, record)
+    if lines.size >= batch_size { flush(edit lines) }
+  }) catch e {
+    flush(edit lines)  // The records before any damage are still good.
+    fail e
+  }
+
+  flush(edit lines)
+}
+
+fn flush(edit lines: Text) {
+  if not lines.is_empty() { io.write_stdout(replace(edit lines, "")) }
+}
+
+// Returns false if they couldn't all be written. The gaps are part of the answer, so they don't go
+// to the log, which ignores a failed write.
+fn print_gaps(salvaged: Store, period: Period) -> Bool {
+  for line in Gaps.of(salvaged.index).between(period.from, period.to).lines() {
+    if Stderr.write("{line}\n") is :failed(_) { return false }
+  }
+
+  true
 }
 
 // A payload may hold any bytes, so those that aren't plain to see are written as \xNN.
@@ -86,5 +121,4 @@ fn record_line(sequence: Int, record: Record) -> Text {
 fn main() -> u8 {
   command = cli.read<Command>("flightlog") catch e { return cli.report(e) }
   run(command) catch e { return io.report(1, "flightlog: {e}") }
-  0
 }

@@ -519,6 +519,20 @@ test "a sample never overwrites a log" with scenarios {
   })
 }
 
+test "a lookup prints the records that come before the damage" with scenarios {
+  with_log(damaged_log(), () => {
+    expect run_command(salvage_7).exit_code == 0
+    write_file("store/records.pages", recorded(7, 1))
+    expect run_command("find store") == CommandResult {
+      ..failure("the store's records are damaged, so run the salvage again"),
+      stdout: "2 10 f7r2\n3 20 f7r3\n",
+    }
+
+    // A reader that has stopped never gets as far as the damage.
+    expect run_unread("find store") == CommandResult { exit_code: 141, stderr: damaged_gaps }
+  })
+}
+
 test "a damaged store says how to mend it" with scenarios {
   with_log(damaged_log(), () => {
     expect run_command(salvage_7).exit_code == 0

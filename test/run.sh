@@ -49,6 +49,17 @@ head -5 out | cmp - cut_records
 cmp err cut_gaps
 test "$(cat cut_code)" -eq 141
 
+# The exit code is the same if the gaps go to that reader too.
+rm cut_code
+{ "$PROGRAM" find long 2>&1 || echo $? > cut_code; } | head -5 > /dev/null
+test "$(cat cut_code)" -eq 141
+
+# The gaps come after the records, and any other loss of records is a failure.
+"$PROGRAM" find long --from 2500 > both 2>&1
+cat out err | cmp - both
+expect_exit 1 sh -c '"$PROGRAM" find long > /dev/full'
+expect_text err 'the disk is full'
+
 # No link leads a write to the log.
 mkdir hard soft inner
 ln crash.log hard/records.pages
