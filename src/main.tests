@@ -4,7 +4,7 @@ import io
 import sim
 import server/scenarios {
   CommandResult, check_all_or_nothing, check_concurrent, main_host, read_file_bytes, run_command,
-  start_command, write_file,
+  remove_file, start_command, write_file,
 }
 import ./flights { Crash, Plan }
 import ./page { Page }
@@ -530,6 +530,15 @@ test "a lookup prints the records that come before the damage" with scenarios {
 
     // A reader that has stopped never gets as far as the damage.
     expect run_unread("find store") == CommandResult { exit_code: 141, stderr: damaged_gaps }
+  })
+}
+
+test "a store whose records are gone says how to mend it" with scenarios {
+  with_log(damaged_log(), () => {
+    expect run_command(salvage_7).exit_code == 0
+    remove_file("store/records.pages")
+    expect run_command("find store")
+      == failure("the store's records are damaged, so run the salvage again")
   })
 }
 
