@@ -77,6 +77,40 @@ test "damaged records are never returned, and the same salvage mends them" {
   expect payloads() == "f7r0 f7r1 f7r2 f7r3"
 }
 
+type Offset = Int where 0 <= it < 2 * 2048
+type Loss = removed | renamed | cut_at(Offset) | flipped_at(Offset)
+
+test "however records are lost, they're called damaged, and the same salvage mends them" (
+  loss: Loss,
+) {
+  save_pages(7, [0, 1])
+  var contents = io.read("store/records.pages")
+  match loss {
+    :removed => io.remove("store/records.pages")
+    :renamed => io.rename("store/records.pages", "store/records.bak")
+    :cut_at(at) => io.save("store/records.pages", contents[..at])
+    :flipped_at(at) => {
+      contents[at] ^= 1
+      io.save("store/records.pages", contents)
+    }
+  }
+
+  expect payloads() fails StoreError.damaged_records
+  save_pages(7, [0, 1])
+  expect payloads() == "f7r0 f7r1 f7r2 f7r3"
+}
+
+test "records that are there but can't be opened keep their own reason" {
+  save_pages(7, [0])
+  Fs.denied = ["store/records.pages"]
+  expect payloads() fails io.Error { reason: :denied, .. }
+
+  Fs.denied = []
+  io.remove("store/records.pages")
+  io.make_folders("store/records.pages")
+  expect payloads() fails io.Error { reason: :is_folder, .. }
+}
+
 test "a store from before digests still answers, and the same salvage adds them" {
   older_index = "828902abed07a206f70de058d57d138f87ab45e40000000a1f409b04db3a2b16e802041400181e1f"
     + "e346a48ad7b7054a02defd6a915ac1ab30"
