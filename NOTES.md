@@ -41,8 +41,9 @@
   already there is overwritten.
 - A second salvage into the same folder waits for the first.
 - Damage to a store fails the lookup that meets it, possibly after some records were printed. The
-  same salvage mends damaged records. A damaged index takes a new folder, because nothing then says
-  whose salvage would be overwritten.
+  same salvage mends damaged records. A missing records.pages counts as damaged, but one that's
+  there and can't be opened is reported with its own reason. A damaged index takes a new folder,
+  because nothing then says whose salvage would be overwritten.
 - A store from a release before digests still works, and knows its pages by their checksums alone
   until the salvage is run again. Such a release calls a newer store's index damaged.
 - `--from` and `--to` are both included. A gap includes the times of the records on either side.

@@ -61,7 +61,8 @@ Repeats and other flights' pages aren't counted, and `find` and `gaps` don't rep
   can't be read is never taken for none.
 - Whatever the records file holds, a lookup yields only records of the period, from intact pages of
   the flight that match the index, once each and in order. If the file has the pages that were
-  saved, it yields all of them, unless reading or printing fails.
+  saved, it yields all of them, unless reading or printing fails. If the file is missing, the lookup
+  fails as it does for damaged records.
 - `find` and `gaps` change no file. A salvage writes files only through the store's save, and only
   after finding that the log isn't inside the store's folder.
 

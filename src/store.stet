@@ -198,12 +198,20 @@ pub fn Store.each_record(self, from: Time, to: Time, visit: fn(Int, Record) fail
 
   // If the file has the pages that were saved, none is left out, and it's never called damaged.
   claim every contents: List<u8> {
-    if io.holds(@folder.name_of(records_name), contents) and has_pages_of(contents, @index) {
+    if not are_records_missing()
+        and io.holds(@folder.name_of(records_name), contents)
+        and has_pages_of(contents, @index) {
       fails io.Error or (succeeds and are_pages_visited(contents, @index.entries.size, from, to))
     }
   }
 
-  records = @folder.open(records_name)
+  // If the file is gone, the lookup fails with the advice that mends it.
+  claim if are_records_missing() { fails StoreError.damaged_records }
+
+  records = @folder.open(records_name) catch io.Error { reason: :missing, .. } {
+    fail StoreError.damaged_records
+  }
+
   (start, end) = @index.pages_between(from, to)
   for position in start..end {
     invariant position == start or are_visited_below(@index.entries[position - 1].next_sequence())
@@ -229,6 +237,10 @@ pub fn Store.each_record(self, from: Time, to: Time, visit: fn(Int, Record) fail
 // Claims can't name the calls of `visit`, so they name this function's.
 fn visit_record(visit: fn(Int, Record) fails io.Error, sequence: Int, record: Record) {
   visit(sequence, record)
+}
+
+spec fn are_records_missing() -> Bool {
+  any io.Folder.open(_, name) failed error { name == records_name and error.reason is :missing }
 }
 
 spec fn page_in(contents: [u8], position: Int) -> [u8] {
