@@ -1,15 +1,10 @@
 # Notes
 
 ## Open questions about the spec
-- **Can the recorder use a flight number twice?** The format says that it can't. If two intact pages
-  of the named flight contradict each other, that promise was broken and nothing tells which is the
-  leftover, so the salvage is refused. A leftover with the same number that contradicts nothing
-  is taken for the flight's own, and its closing page can even confirm the ending. The cure would be
-  a random number for each flight in the page's header.
-- **Should one contradiction cost the whole flight?** Today nothing is salvaged. The alternative is
-  to leave out both pages and list a gap, at the risk of keeping the other flight's other pages.
-- **Does running it again have to resume?** It was taken to mean only that the result is the same.
-  An interrupted salvage starts over, and until one finishes the store answers no lookups.
+- **Does a new write over an old page count as a torn new page?** If it loses both its first and its
+  last sector, what's left begins with `FLG1` and is judged by the CRC-64. With payloads that hold
+  their own CRC-64, it can pass as the earlier flight's page. It never enters the later flight's
+  salvage. A salvage of the earlier flight takes it in, and warns as for any old page.
 
 ## Rules that must always hold
 1. My copy of the log is never modified.
@@ -26,6 +21,10 @@
 8. A salvage that took in any page in the old format says so.
 
 ## Other rules
+- The recorder never uses a flight number twice, so a flight is known by its number alone.
+- If two intact pages of the named flight contradict each other, the whole flight is refused, since
+  any of its pages might then be a leftover.
+- An interrupted salvage starts over, and until one finishes the store answers no lookups.
 - A flight with no intact page is a failure and makes no store, since its number may be a typo. The
   message names the flights that the log does have.
 - Any flight in the log can be named, and not only the latest.
@@ -46,6 +45,7 @@
   because nothing then says whose salvage would be overwritten.
 - A store from a release before digests still works, and knows its pages by their checksums alone
   until the salvage is run again. Such a release calls a newer store's index damaged.
+- A release from before `FLG2` calls a store's new pages damaged.
 - `--from` and `--to` are both included. A gap includes the times of the records on either side.
 - `find` writes its gaps after its records, and exits with 1 if it can't. If the reader of the
   records stopped early, it exits with 141 whether or not it could write them, since they may be

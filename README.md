@@ -69,8 +69,8 @@ Repeats and other flights' pages aren't counted, and `find` and `gaps` don't rep
 **Where the proofs stop**
 - A torn page is known by its checksum, and has about one chance in 2^64 of passing. The old format
   has the exception above.
-- A flight is known by its number. If the recorder used one twice, the two flights can be mixed with
-  no warning. NOTES.md has more on this.
+- A flight is known by its number. The recorder never uses one twice. If it did, the two flights
+  could be mixed with no warning.
 - Pages are told apart by a 64-bit digest, so two have about one chance in 2^64 of passing for the
   same one. Neither the checksum nor the digest is a defense against forgery.
 - They follow a page as far as the call of `add_page`, and a record as far as `visit_record`. Those
