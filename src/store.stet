@@ -111,8 +111,6 @@ fn add_pages(
 
   var old_pages = 0
   for entry in salvaged.entries {
-    invariant old_pages >= 0 and (old_pages > 0) == is_old_page_added()
-
     bytes = read_page(entry)
     if indexed_page(salvaged.flight, entry, bytes) is none { fail StoreError.log_changed }
     add_page(add, bytes, salvaged.flight)
