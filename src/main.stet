@@ -5,7 +5,7 @@ import error
 import io
 import ./gaps { Gaps }
 import ./page { Flight, Record, Time }
-import ./salvage
+import ./salvage { LogCopy }
 import ./sample
 import ./store { Store }
 
@@ -20,10 +20,17 @@ claim never uses files except [files.read, salvage.run, sample.write]
 
 // Salvages one flight's records from a damaged flight log.
 type Command =
-  | salvage(log: cli.File, SalvageOptions)  // copy a flight's intact records into a new store
-  | find(store: cli.File, Period)           // print records: sequence number, time in ms, payload
-  | gaps(store: cli.File)                   // list what couldn't be salvaged
-  | sample(SampleOptions)                   // make up a damaged log to try this on
+  | salvage(logs: Logs, SalvageOptions)  // copy a flight's intact records into a new store
+  | find(store: cli.File, Period)        // print records: sequence number, time in ms, payload
+  | gaps(store: cli.File)                // list what couldn't be salvaged
+  | sample(SampleOptions)                // make up a damaged log to try this on
+
+// The copies of one log.
+type Logs = List<cli.File> where it.size > 0, are_names_distinct(it), "has the same name twice"
+
+fn are_names_distinct(logs: [cli.File]) -> Bool {
+  Set.of(logs.map(log => Text(log.text()))).size == logs.size
+}
 
 data SalvageOptions {
   flight: Flight,  // the flight's number
@@ -56,8 +63,10 @@ fn run(command: Command) -> u8 {
   claim never uses Console except [io.write_stdout]
 
   match command {
-    :salvage(log, options) =>
-      io.write_stdout(salvage.run(log.path(), options.flight, options.into.path()))
+    :salvage(logs, options) => {
+      copies = logs.map(log => LogCopy { name: log.text(), path: log.path() })
+      io.write_stdout(salvage.run(copies, options.flight, options.into.path()))
+    }
     :find(folder, period) => return find(Store.open(folder.path()), period)
     :gaps(folder) => io.write_stdout(Gaps.of(Store.open(folder.path()).index).listing())
     :sample(options) =>

@@ -229,11 +229,64 @@ test "a salvage isn't replaced by a different one with the same checksums" with 
   })
 }
 
+fn inside_store(name: Str) -> CommandResult {
+  failure("\"{name}\": the log is inside the store's folder, so choose another folder")
+}
+
 test "a log that has the name of a store's file isn't overwritten" with scenarios {
   scenarios.run(main, autostart: false, files: [("store/records.pages", damaged_log())], () => {
     expect run_command("salvage store/records.pages --flight 7 --into store")
-      == failure("the log is inside the store's folder, so choose another folder")
+      == inside_store("store/records.pages")
     expect read_file_bytes("store/records.pages") == damaged_log()
+  })
+}
+
+const salvage_both = "salvage a b --flight 7 --into store"
+
+fn with_copies(a: [u8], b: [u8], scene: fn()) {
+  scenarios.run(main, autostart: false, files: [("a", a), ("b", b)], scene)
+}
+
+test "copies fill each other's holes, in either order" with scenarios {
+  a = concat([recorded(7, 3), erased(), recorded(7, 0)])
+  b = concat([recorded(7, 1), recorded(7, 3)])
+  with_copies(a, b, () => {
+    expect run_command("salvage {each("a b", "b a")} --flight 7 --into store").exit_code == 0
+    expect read_file_bytes("store/records.pages")
+      == concat([recorded(7, 0), recorded(7, 1), recorded(7, 3)])
+    expect read_file_bytes("a") == a and read_file_bytes("b") == b
+  })
+}
+
+test "only one of the copies needs a page of the flight" with scenarios {
+  with_copies(recorded(6, 0), recorded(7, 0), () => {
+    expect run_command("salvage a b --flight 8 --into store")
+      == failure("the log has no intact page of that flight, only of [6, 7]")
+    expect run_command(salvage_both).exit_code == 0
+  })
+}
+
+test "a salvage needs a copy, and takes no name twice" with scenarios {
+  with_copies(recorded(7, 0), recorded(7, 1), () => {
+    names = each("", "a a", "a b a", "absent absent")
+    expect run_command("salvage {names} --flight 7 --into store").exit_code == 2
+    expect read_file_bytes("store/records.pages") is none
+  })
+}
+
+test "any copy that can't be used is named, and nothing is written" with scenarios {
+  (name, refusal) = each(
+    ("absent", failure("\"absent\": no such file or folder")),
+    ("store/inner", inside_store("store/inner")),
+    ("folder", failure("\"folder\": it's a folder")),
+  )
+
+  with_copies(recorded(7, 0), recorded(7, 1), () => {
+    write_file("store/inner", recorded(7, 2))
+    write_file("folder/file", "")
+    names = each("{name} a b", "a {name} b", "a b {name}")
+    expect run_command("salvage {names} --flight 7 --into store") == refusal
+    expect store_files("store") == [("inner", recorded(7, 2))]
   })
 }
 

@@ -1,20 +1,25 @@
-// Salvages one flight from a log into a store.
+// Salvages one flight from one or more copies of a log into a store.
 import io
 import ./gaps { Gaps }
 import ./index { Contradiction, Index }
 import ./page { Flight }
+import ./places { Places }
 import ./source { Survey }
 import ./store
 
+// A copy of the log, with its name as it was typed.
+pub data LogCopy { name: Text, path: Path }
+
 pub type SalvageError =
-  | log_inside_store
+  | log_inside_store(name: Text)
   | flight_not_found(other_flights: List<Flight>)
   | contradiction(Contradiction)
 
 SalvageError is Shown {
   fn text(self) -> LogLine {
     match self {
-      :log_inside_store => "the log is inside the store's folder, so choose another folder"
+      :log_inside_store(name) =>
+        "{name}: the log is inside the store's folder, so choose another folder"
       :flight_not_found([]) => "the log has no intact page of any flight"
       :flight_not_found(others) => "the log has no intact page of that flight, only of {others}"
       :contradiction(pages) =>
@@ -23,21 +28,29 @@ SalvageError is Shown {
   }
 }
 
-// Returns a report for the technician. Nothing is written until the whole log has been surveyed.
-pub fn run(log_path: Path, flight: Flight, store_path: Path) -> Text {
-  // The log is only read, and the store that's written doesn't contain it.
+// Returns a report for the technician. Nothing is written until every copy has been surveyed.
+pub fn run(copies: [LogCopy], flight: Flight, store_path: Path) -> Text {
+  // The copies are only read, and the store that's written contains none of them.
   claim never uses files except [files.read, store.save]
-  claim before store.save(folder, _, _) { io.is_within(log_path, folder) returned false }
+  claim before store.save(folder, _, _) {
+    every each in copies { io.is_within(each.path, folder) returned false }
+  }
+
   claim before store.save(_, saved, _) { saved.flight == flight }
 
-  // The index that's saved has every intact page of the flight that the log holds, and no other.
+  // The index that's saved has every intact page of the flight that a copy holds, and no other.
   claim store.save.calls.size <= 1
   claim before store.save(_, saved, _) {
-    every contents: List<u8> {
-      if io.holds(log_path.display(), contents) {
-        source.misses_no_page(saved.entries, contents, flight, contents.size)
-          and source.invents_no_page(saved.entries, contents, flight)
-      }
+    any Places.new(_) returned found {
+      source.are_placed(saved.entries, found.all)
+        and (every place in found.all { place.copy_number < copies.size })
+        and every contents: List<u8> {
+          every number, each in copies {
+            if io.holds(each.path.display(), contents) {
+              source.agrees_with_copy(saved.entries, found.all, number, contents, flight)
+            }
+          }
+        }
     }
   }
 
@@ -47,16 +60,21 @@ pub fn run(log_path: Path, flight: Flight, store_path: Path) -> Text {
   // A salvage that took in any old page says so.
   claim if succeeds and store.is_old_page_added() { result.contains(" in the old format") }
 
-  log = io.open(log_path)
-  if io.is_within(log_path, store_path) { fail SalvageError.log_inside_store }
+  var logs = List<io.File>()
+  for each in copies {
+    logs.push(io.open(each.path))
+    if io.is_within(each.path, store_path) { fail SalvageError.log_inside_store(each.name) }
+  }
 
-  found = source.survey(log, flight)
+  found = source.survey_all(logs, flight)
   if found.entries.is_empty() {
     fail SalvageError.flight_not_found(found.other_flights.keys().sorted())
   }
 
   salvaged = Index.of(flight, found.entries) catch pages { fail SalvageError.contradiction(pages) }
-  old_pages = store.save(store_path, salvaged, entry => source.read_again(log, found, entry))
+  places = Places.new(found.places)
+  old_pages =
+    store.save(store_path, salvaged, entry => source.read_again(logs, places.of(entry)[0]))
   report(found, salvaged, old_pages)
 }
 

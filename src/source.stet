@@ -1,15 +1,16 @@
-// Reads the damaged log. A copy may have lost any bytes, and not only whole pages, so a page is
-// looked for at every offset.
+// Reads the copies of the damaged log. A copy may have lost any bytes, and not only whole pages, so
+// a page is looked for at every offset.
 import io
 import ./index { Entry }
 import ./page { Flight }
+import ./places { Place }
 
 type ChunkSize = Int where 1 <= it <= 1 << 20
 
-// What a log holds, seen from one flight.
+// What one or more copies hold, seen from one flight.
 pub data Survey {
-  entries: List<Entry> = [],  // The flight's intact pages, in the log's order and with any repeats.
-  offsets: Map<u32, Int> = Map(),  // Where each of them is, by its first sequence number.
+  entries: List<Entry> = [],  // The flight's intact pages, by copy and offset, with any repeats.
+  places: List<Place> = [],  // Where each of those entries was found.
   other_flights: Map<Flight, Int> = Map(),  // How many intact pages each other flight has.
   unreadable_bytes: Int = 0,  // Bytes that are in no intact page: torn, erased or never used.
 }
@@ -19,30 +20,109 @@ spec fn window(contents: [u8], offset: Int) -> [u8] {
   contents.slice(offset, offset + 2048) else []
 }
 
-// Whether each intact page of the flight that begins before `end` has an entry.
-pub spec fn misses_no_page(entries: [Entry], contents: [u8], flight: Flight, end: Int) -> Bool {
+// Whether each intact page of the flight that begins before `end` in a copy has an entry, and has
+// that place.
+pub spec fn misses_no_page(
+  entries: [Entry],
+  places: [Place],
+  copy_number: Int,
+  contents: [u8],
+  flight: Flight,
+  end: Int,
+) -> Bool {
   every offset in 0..end {
     bytes = window(contents, offset)
     not (page.is_intact(bytes) and page.is_of_flight(bytes, flight))
-      or any entry in entries { entry.identifies(bytes, flight) }
+      or ((any entry in entries { entry.identifies(bytes, flight) }) and any place in places {
+        place.copy_number == copy_number
+          and place.offset == offset
+          and place.first_sequence == page.first_sequence_of(bytes)
+      })
   }
 }
 
-// Whether each entry is that of an intact page of the flight.
-pub spec fn invents_no_page(entries: [Entry], contents: [u8], flight: Flight) -> Bool {
+// Whether each place in a copy has an intact page of the flight, which is the one that it names.
+pub spec fn invents_no_place(
+  entries: [Entry],
+  places: [Place],
+  copy_number: Int,
+  contents: [u8],
+  flight: Flight,
+) -> Bool {
+  every place in places {
+    place.copy_number != copy_number or any entry in entries {
+      entry.first_sequence == place.first_sequence
+        and entry.identifies(window(contents, place.offset), flight)
+    }
+  }
+}
+
+// Whether each entry has a place, and so came from a copy.
+pub spec fn are_placed(entries: [Entry], places: [Place]) -> Bool {
   every entry in entries {
-    any offset in 0..contents.size { entry.identifies(window(contents, offset), flight) }
+    any place in places { place.first_sequence == entry.first_sequence }
   }
 }
 
-pub fn survey(log: io.File, flight: Flight, chunk_size: ChunkSize = 1 << 20) -> Survey {
+// Whether these are just the flight's pages and their places, as far as one copy can tell.
+pub spec fn agrees_with_copy(
+  entries: [Entry],
+  places: [Place],
+  copy_number: Int,
+  contents: [u8],
+  flight: Flight,
+) -> Bool {
+  misses_no_page(entries, places, copy_number, contents, flight, contents.size)
+    and invents_no_place(entries, places, copy_number, contents, flight)
+}
+
+// Searches each copy alone, so that no page is pieced together from two.
+pub fn survey_all(logs: [io.File], flight: Flight) -> Survey {
+  claim never uses files except [files.read]
+
+  // It finds the flight's intact pages, in whatever copy, and nothing else.
+  claim if succeeds { are_placed(result.entries, result.places) }
+  claim if succeeds {
+    every place in result.places { place.copy_number < logs.size }
+  }
+
+  claim every contents: List<u8> {
+    every number, log in logs {
+      if succeeds and io.holds(log.name, contents) {
+        agrees_with_copy(result.entries, result.places, number, contents, flight)
+      }
+    }
+  }
+
+  var found = Survey {}
+  for number, log in logs { found.append(survey(log, number, flight)) }
+  found
+}
+
+fn Survey.append(edit self, take later: Survey) {
+  @entries.append(take later.entries)
+  @places.append(take later.places)
+  for flight, count in later.other_flights { @other_flights.get_or_insert(flight, 0) += count }
+  @unreadable_bytes += later.unreadable_bytes
+}
+
+fn survey(
+  log: io.File,
+  copy_number: Size,
+  flight: Flight,
+  chunk_size: ChunkSize = 1 << 20,
+) -> Survey {
   claim never uses files except [files.read]
 
   // It finds the flight's intact pages, at whatever offset, and nothing else.
+  claim if succeeds { are_placed(result.entries, result.places) }
+  claim if succeeds {
+    every place in result.places { place.copy_number == copy_number }
+  }
+
   claim every contents: List<u8> {
     if succeeds and io.holds(log.name, contents) {
-      misses_no_page(result.entries, contents, flight, contents.size)
-        and invents_no_page(result.entries, contents, flight)
+      agrees_with_copy(result.entries, result.places, copy_number, contents, flight)
     }
   }
 
@@ -53,13 +133,13 @@ pub fn survey(log: io.File, flight: Flight, chunk_size: ChunkSize = 1 << 20) -> 
     invariant every contents: List<u8> {
       if io.holds(log.name, contents) {
         start <= contents.size
-          and misses_no_page(found.entries, contents, flight, start)
-          and invents_no_page(found.entries, contents, flight)
+          and misses_no_page(found.entries, found.places, copy_number, contents, flight, start)
+          and invents_no_place(found.entries, found.places, copy_number, contents, flight)
       }
     }
 
     filled = log.read_at(start, edit buffer)
-    found.scan(flight, buffer[..filled], start, edit readable_end)
+    found.scan(copy_number, flight, buffer[..filled], start, edit readable_end)
     if filled < buffer.size {
       found.unreadable_bytes += start + filled - readable_end
       return found
@@ -71,17 +151,25 @@ pub fn survey(log: io.File, flight: Flight, chunk_size: ChunkSize = 1 << 20) -> 
 
 // Adds the pages that lie wholly in a chunk, which was read from offset `start`. `readable_end` is
 // where in the log the latest intact page ended.
-fn Survey.scan(edit self, flight: Flight, chunk: [u8], start: Int, edit readable_end: Int) {
+fn Survey.scan(
+  edit self,
+  copy_number: Size,
+  flight: Flight,
+  chunk: [u8],
+  start: Int,
+  edit readable_end: Int,
+) {
   claim every contents: List<u8> {
     if appears_at(contents, chunk, start)
-        and misses_no_page(old @entries, contents, flight, start) {
-      misses_no_page(@entries, contents, flight, start + chunk.size - 2047)
+        and misses_no_page(old @entries, old @places, copy_number, contents, flight, start) {
+      misses_no_page(@entries, @places, copy_number, contents, flight, start + chunk.size - 2047)
     }
   }
 
   claim every contents: List<u8> {
-    if appears_at(contents, chunk, start) and invents_no_page(old @entries, contents, flight) {
-      invents_no_page(@entries, contents, flight)
+    if appears_at(contents, chunk, start)
+        and invents_no_place(old @entries, old @places, copy_number, contents, flight) {
+      invents_no_place(@entries, @places, copy_number, contents, flight)
     }
   }
 
@@ -89,8 +177,8 @@ fn Survey.scan(edit self, flight: Flight, chunk: [u8], start: Int, edit readable
   while chunk[at..].find_bytes(page.magic) is some(distance) {
     invariant every contents: List<u8> {
       if appears_at(contents, chunk, start)
-          and misses_no_page(old @entries, contents, flight, start) {
-        misses_no_page(@entries, contents, flight, start + at)
+          and misses_no_page(old @entries, old @places, copy_number, contents, flight, start) {
+        misses_no_page(@entries, @places, copy_number, contents, flight, start + at)
       }
     }
 
@@ -108,7 +196,7 @@ fn Survey.scan(edit self, flight: Flight, chunk: [u8], start: Int, edit readable
       readable_end = offset + page.size
       if intact.flight == flight {
         @entries.push(Entry.of(intact, bytes))
-        @offsets[intact.first_sequence] = offset
+        @places.push(Place { first_sequence: intact.first_sequence, copy_number, offset })
       } else {
         @other_flights.increment(intact.flight)
       }
@@ -147,9 +235,9 @@ proof fn no_page_is_skipped(chunk: [u8], start: Int, at: Int, distance: Int) {
 }
 
 // Reads a page that the survey found.
-pub fn read_again(log: io.File, found: Survey, entry: Entry) -> List<u8> {
+pub fn read_again(logs: [io.File], place: Place) -> List<u8> {
   claim never uses files except [files.read]
 
-  offset = found.offsets.get(entry.first_sequence) else panic("the entry came from this survey")
-  log.read_exact(offset, page.size) else fail log.error(:changed)
+  log = logs[place.copy_number]
+  log.read_exact(place.offset, page.size) else fail log.error(:changed)
 }

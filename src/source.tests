@@ -5,7 +5,7 @@ with Fs, Disk, FileInfo, FileControl = FakeDisk.new()
 
 fn survey_of(log: [u8], chunk_size: ChunkSize = 5000) -> Survey {
   Fs.files["log"] = log
-  survey(io.open("log"), 7, chunk_size)
+  survey(io.open("log"), 0, 7, chunk_size)
 }
 
 fn Survey.firsts(self) -> List<u32> { @entries.map(entry => entry.first_sequence) }
@@ -22,7 +22,7 @@ test "only the flight's intact pages are found" {
   ]))
 
   expect found.firsts() == [6, 0]
-  expect found.offsets == Map.of_pairs([(u32(6), 0), (u32(0), 4 * 2048)])
+  expect found.places.map(place => (place.first_sequence, place.offset)) == [(6, 0), (0, 4 * 2048)]
   expect found.other_flights == Map.of_pairs([(u32(6), 1)])
   expect found.unreadable_bytes == 2048 + 2048 + 2047
 }
@@ -49,7 +49,22 @@ test "a page that lost its last byte doesn't hide the next one" {
 
 test "a page can't be read again from a log that has shrunk" {
   found = survey_of(concat([erased(), recorded(7, 0)]))
-  expect read_again(io.open("log"), found, found.entries[0]) == recorded(7, 0)
+  expect read_again([io.open("log")], found.places[0]) == recorded(7, 0)
   Fs.files["log"] = erased()
-  expect read_again(io.open("log"), found, found.entries[0]) fails io.Error { reason: :changed, .. }
+  expect read_again([io.open("log")], found.places[0]) fails io.Error { reason: :changed, .. }
+}
+
+test "each copy is searched alone, and what's left out is totaled" {
+  split = recorded(7, 1)
+  Fs.files["a"] = concat([recorded(6, 0), recorded(7, 2), split[..1000]])
+  Fs.files["b"] = concat([split[1000..], recorded(7, 2), recorded(6, 0), recorded(5, 0)])
+  found = survey_all([io.open("a"), io.open("b")], 7)
+  expect found.firsts() == [4, 4]
+  expect found.places == [
+    Place { first_sequence: 4, copy_number: 0, offset: 2048 },
+    Place { first_sequence: 4, copy_number: 1, offset: 1048 },
+  ]
+
+  expect found.other_flights == Map.of_pairs([(u32(6), 2), (u32(5), 1)])
+  expect found.unreadable_bytes == 2048
 }
