@@ -5,6 +5,7 @@ import error
 import io
 import ./gaps { Gaps }
 import ./page { Flight, Record, Time }
+import ./printable
 import ./salvage { LogCopy }
 import ./sample
 import ./store { Store }
@@ -116,13 +117,9 @@ fn print_gaps(salvaged: Store, period: Period) -> Bool {
   true
 }
 
-// A payload may hold any bytes, so those that aren't plain to see are written as \xNN.
 fn record_line(sequence: Int, record: Record) -> Text {
   var line = "{sequence} {record.time} "
-  for byte in record.payload {
-    if byte is ' '..='~' and byte != '\\' { line.push(byte) } else { line.add("\\x{byte.hex(2)}") }
-  }
-
+  printable.add(edit line, record.payload)
   line.push('\n')
   line
 }

@@ -262,7 +262,107 @@ test "only one of the copies needs a page of the flight" with scenarios {
   with_copies(recorded(6, 0), recorded(7, 0), () => {
     expect run_command("salvage a b --flight 8 --into store")
       == failure("the log has no intact page of that flight, only of [6, 7]")
-    expect run_command(salvage_both).exit_code == 0
+
+    // With no other copy to share a page with, there's no warning.
+    report = """
+      flight 7: salvaged 2 records from 1 page
+      copy a: 0 pages, 0 in no other copy
+      copy b: 1 page, 1 in no other copy
+      left out: 1 page of flight 6
+      ending unconfirmed: any records from 2 on, from 10 ms
+
+      """
+    expect run_command(salvage_both) == CommandResult { stdout: report }
+  })
+}
+
+test "the report says what each of two samples gave, in the order named" with scenarios {
+  with_log([], () => {
+    made = CommandResult { stdout: "flight 7 crashed, and 1,376 of its records are intact\n" }
+    expect run_command("sample --out a.log") == made
+    expect run_command("sample --out b.log --seed 4") == made
+    for (first, second) in [("a.log", "b.log"), ("b.log", "a.log")] {
+      report = """
+        flight 7: salvaged 1,504 records from 47 pages
+        copy {first}: 43 pages, 4 in no other copy
+        copy {second}: 43 pages, 4 in no other copy
+        left out: 35 pages of flight 6
+        left out: 41 repeated pages
+        left out: 10,786 bytes torn or blank
+        missing: records 128 to 159, between 2540 ms and 3200 ms
+        ending unconfirmed: any records from 1536 on, from 30700 ms
+
+        """
+      expect run_command("salvage {first} {second} --flight 7 --into s")
+        == CommandResult { stdout: report }
+    }
+  })
+}
+
+fn page_of(flight: Flight, first: u32, records: [(Time, Str)], is_last: Bool = false) -> List<u8> {
+  page.encode(Page {
+    flight,
+    first_sequence: first,
+    is_last,
+    records: records.map(((time, payload)) => Record { time, payload: payload.bytes }),
+  }) else panic("it fits")
+}
+
+fn takeoff_page() -> List<u8> { page_of(7, 0, [(0, "armed"), (40, "climb 92")]) }
+fn cruise_page() -> List<u8> { page_of(7, 2, [(50, "cruise 319")]) }
+
+// The cruise page is split between one.log and two.log.
+fn with_unrelated_copies(scene: fn()) {
+  closing = in_format(:flg1, page_of(7, 3, [(60, "stall"), (100, "impact 265")], is_last: true))
+  leftover = page_of(6, 2, [(50, "cruise 26")])
+  expect checksums([takeoff_page(), cruise_page(), closing, leftover])
+    == ["223b323a775c4928", "5a011c686a2d647c", "050b6c2b764b545e", "320f7d776c052630"]
+  one = concat(["xyz", takeoff_page(), takeoff_page(), cruise_page()[..1000]])
+  two = cruise_page()[1000..] + closing
+  files = [("one.log", one), ("two.log", two), ("old.log", leftover)]
+  scenarios.run(main, autostart: false, files: files.map(((name, log)) => (name, log[..])), scene)
+}
+
+fn recorder_warning(name: Str) -> Text {
+  "warning: {name} shares no page of this flight with another copy, "
+    + "so check that it is from the same recorder"
+}
+
+test "a copy that shares no page with another is salvaged, with a warning" with scenarios {
+  with_unrelated_copies(() => {
+    report = """
+      flight 7: salvaged 4 records from 2 pages
+      copy one.log: 1 page, 1 in no other copy
+      copy two.log: 1 page, 1 in no other copy
+      copy old.log: 0 pages, 0 in no other copy
+      left out: 1 page of flight 6
+      left out: 1 repeated page
+      left out: 2,051 bytes torn or blank
+      warning: 1 page in the old format, whose checksum can miss a torn write
+      {recorder_warning("one.log")}
+      {recorder_warning("two.log")}
+      missing: records 2 to 2, between 40 ms and 60 ms
+
+      """
+    expect run_command("salvage one.log two.log old.log --flight 7 --into s")
+      == CommandResult { stdout: report }
+  })
+}
+
+test "a copy's counts have commas, and its name is escaped" with scenarios {
+  with_copies(recorded(7, 0), recorded(7, 0), () => {
+    write_file("é.log", List.filled_by(1200, number => recorded(7, number + 1)).join([]))
+    report = """
+      flight 7: salvaged 2,402 records from 1,201 pages
+      copy a: 1 page, 0 in no other copy
+      copy \\xc3\\xa9.log: 1,200 pages, 1,200 in no other copy
+      copy b: 1 page, 0 in no other copy
+      left out: 1 repeated page
+      {recorder_warning(`\xc3\xa9.log`)}
+      ending unconfirmed: any records from 2402 on, from 12010 ms
+
+      """
+    expect run_command("salvage a é.log b --flight 7 --into s") == CommandResult { stdout: report }
   })
 }
 

@@ -1,12 +1,17 @@
 // Where the copies of the log held each page.
 import ./index { Entry }
+import ./printable
 
 // Where a copy held the page that begins with record `first_sequence`. The copies are numbered from
 // 0, in the order that they were named.
 pub data Place { first_sequence: u32, copy_number: Size, offset: Int }
 
 // All the places of a flight's pages, by page, then by copy and then by offset.
-pub type Places { pub readonly all: List<Place> }
+pub type Places {
+  pub readonly names: List<List<u8>>,  // Each copy's name, as it was typed.
+  pub readonly all: List<Place>,
+}
+  claim every place in @all { place.copy_number < @names.size }
   claim every i in 1..@all.size { not is_before(@all[i], @all[i - 1]) }
 
 spec fn is_before(a: Place, b: Place) -> Bool {
@@ -15,11 +20,12 @@ spec fn is_before(a: Place, b: Place) -> Bool {
   a.offset < b.offset
 }
 
-pub fn Places.new(take found: List<Place>) -> Places {
-  claim is_permutation(result.all, old found)
+pub fn Places.new(names: [List<u8>], take found: List<Place>) -> Places {
+  proved require every place in found { place.copy_number < names.size }
+  claim result.names == names and is_permutation(result.all, old found)
 
   found.sort_by(place => (place.first_sequence, place.copy_number, place.offset))
-  Places { all: found }
+  Places { names, all: found }
 }
 
 // Returns the places of an entry's page, in order.
@@ -33,4 +39,21 @@ pub fn Places.of(self, entry: Entry) -> [Place] {
   start = @all.partition_point(place => place.first_sequence < entry.first_sequence)
   end = @all.partition_point(place => place.first_sequence <= entry.first_sequence)
   @all[start..end]
+}
+
+pub fn Places.name_of(self, copy_number: Int) -> Text { printable.text(@names[copy_number]) }
+
+// How many of the flight's distinct pages a copy has, and how many of those no other copy has.
+pub data Share { pages: Int = 0, in_no_other: Int = 0 }
+
+// Returns each copy's share, in the order named.
+pub fn Places.shares(self) -> List<Share> {
+  var shares = List.filled(@names.size, Share {})
+  for of_page in @all.chunks_by(place => place.first_sequence) {
+    holders = of_page.chunks_by(place => place.copy_number).map(held => held[0].copy_number)
+    for holder in holders { shares[holder].pages += 1 }
+    if holders is [only] { shares[only].in_no_other += 1 }
+  }
+
+  shares
 }

@@ -1,5 +1,6 @@
 // Salvages one flight from one or more copies of a log into a store.
 import io
+import system
 import ./gaps { Gaps }
 import ./index { Contradiction, Index }
 import ./page { Flight }
@@ -41,9 +42,9 @@ pub fn run(copies: [LogCopy], flight: Flight, store_path: Path) -> Text {
   // The index that's saved has every intact page of the flight that a copy holds, and no other.
   claim store.save.calls.size <= 1
   claim before store.save(_, saved, _) {
-    any Places.new(_) returned found {
+    any Places.new(_, _) returned found {
       source.are_placed(saved.entries, found.all)
-        and (every place in found.all { place.copy_number < copies.size })
+        and found.names.size == copies.size
         and every contents: List<u8> {
           every number, each in copies {
             if io.holds(each.path.display(), contents) {
@@ -72,15 +73,16 @@ pub fn run(copies: [LogCopy], flight: Flight, store_path: Path) -> Text {
   }
 
   salvaged = Index.of(flight, found.entries) catch pages { fail SalvageError.contradiction(pages) }
-  places = Places.new(found.places)
+  places = Places.new(copies.map(each => system.raw_name_bytes(each.name)), found.places)
   old_pages =
     store.save(store_path, salvaged, entry => source.read_again(logs, places.of(entry)[0]))
-  report(found, salvaged, old_pages)
+  report(found, salvaged, places, old_pages)
 }
 
-fn report(found: Survey, salvaged: Index, old_pages: Int) -> Text {
+fn report(found: Survey, salvaged: Index, places: Places, old_pages: Int) -> Text {
   records = salvaged.record_count().with_noun("record", "records")
   var text = "flight {salvaged.flight}: salvaged {records} from {pages(salvaged.entries.size)}\n"
+  if places.names.size > 1 { text += copy_lines(places) }
   for flight in found.other_flights.keys().sorted() {
     text += "left out: {pages(found.other_flights[flight])} of flight {flight}\n"
   }
@@ -98,7 +100,34 @@ fn report(found: Survey, salvaged: Index, old_pages: Int) -> Text {
     text += "warning: {pages(old_pages)} in the old format, whose checksum can miss a torn write\n"
   }
 
-  text + Gaps.of(salvaged).listing()
+  text + recorder_warnings(places) + Gaps.of(salvaged).listing()
+}
+
+fn copy_lines(places: Places) -> Text {
+  var text = ""
+  for number, share in places.shares() {
+    text += "copy {places.name_of(number)}: {pages(share.pages)}, "
+    text += "{share.in_no_other.with_commas()} in no other copy\n"
+  }
+
+  text
+}
+
+// Another drone may have a flight with the same number. A shared page is the only sign that two
+// copies are from one recorder.
+fn recorder_warnings(places: Places) -> Text {
+  shares = places.shares()
+  if shares.count(share => share.pages > 0) < 2 { return "" }
+
+  var text = ""
+  for number, share in shares {
+    if share.pages > 0 and share.in_no_other == share.pages {
+      text += "warning: {places.name_of(number)} shares no page of this flight with another copy, "
+      text += "so check that it is from the same recorder\n"
+    }
+  }
+
+  text
 }
 
 fn pages(count: Int) -> Text { count.with_noun("page", "pages") }
