@@ -80,8 +80,9 @@ pub type Index { pub readonly flight: Flight, pub readonly entries: List<Entry> 
 
 pub Index is Bytes { is_saved = true }
 
-// Two intact pages that one flight can't have written, each named by its first record.
-pub data Contradiction { earlier: u32, later: u32 }
+// Two intact pages that one flight can't have written. The earlier begins with the lower record, or
+// with the same one and was found first.
+pub data Contradiction { earlier: Entry, later: Entry }
 
 spec fn contradict(a: Entry, b: Entry) -> Bool {
   a != b and not may_follow(a, b) and not may_follow(b, a)
@@ -125,9 +126,7 @@ pub fn Index.of(flight: Flight, found: [Entry]) -> Index fails Contradiction {
   for entry in found.sorted_by(each => each.first_sequence) {
     if entries.last() is some(previous) {
       if previous == entry { continue }
-      if not previous.precedes(entry) {
-        fail Contradiction { earlier: previous.first_sequence, later: entry.first_sequence }
-      }
+      if not previous.precedes(entry) { fail Contradiction { earlier: previous, later: entry } }
     }
 
     entries.push(entry)

@@ -12,16 +12,28 @@ test "pages are put in order, and a page that's there twice counts once" {
 
 test "pages that one flight can't have written are refused" {
   rewritten = Entry { ..entry(0, 3), checksum: 1 }
-  expect Index.of(7, [entry(0, 3), rewritten]) fails Contradiction { earlier: 0, later: 0 }
+  expect Index.of(7, [entry(0, 3), rewritten]) fails Contradiction {
+    earlier: entry(0, 3),
+    later: rewritten,
+  }
 
   overlapping = entry(2, 3)
-  expect Index.of(7, [overlapping, entry(0, 3)]) fails Contradiction { earlier: 0, later: 2 }
+  expect Index.of(7, [overlapping, entry(0, 3)]) fails Contradiction {
+    earlier: entry(0, 3),
+    later: overlapping,
+  }
 
   back_in_time = Entry { ..entry(5, 1), first_time: 19 }
-  expect Index.of(7, [entry(0, 3), back_in_time]) fails Contradiction { earlier: 0, later: 5 }
+  expect Index.of(7, [entry(0, 3), back_in_time]) fails Contradiction {
+    earlier: entry(0, 3),
+    later: back_in_time,
+  }
 
   closing = entry(0, 3, is_last: true)
-  expect Index.of(7, [closing, entry(3, 1)]) fails Contradiction { earlier: 0, later: 3 }
+  expect Index.of(7, [closing, entry(3, 1)]) fails Contradiction {
+    earlier: closing,
+    later: entry(3, 1),
+  }
 }
 
 test "a time that several pages share finds them all" {

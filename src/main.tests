@@ -45,6 +45,10 @@ fn failure(message: Str) -> CommandResult {
   CommandResult { exit_code: 1, stderr: "flightlog: {message}\n" }
 }
 
+fn contradiction(earlier: Str, later: Str) -> CommandResult {
+  failure("the pages that begin with records {earlier} and {later} contradict each other")
+}
+
 test "a salvage keeps the flight's intact pages, and reports the rest" with scenarios {
   with_log(damaged_log(), () => {
     summary = """
@@ -159,8 +163,7 @@ test "a flight may mix formats, but a page can't have the other's checksum" with
 
 test "pages that differ only in their format contradict each other" with scenarios {
   with_log(recorded(7, 0) + in_format(:flg1, recorded(7, 0)), () => {
-    expect run_command(salvage_7)
-      == failure("the pages that begin with records 0 and 0 contradict each other")
+    expect run_command(salvage_7) == contradiction("0 (log at byte 0)", "0 (log at byte 2048)")
   })
 }
 
@@ -182,16 +185,14 @@ test "a salvage that's refused makes no store" with scenarios {
     expect run_command(salvage_7) == failure("the log has no intact page of any flight")
 
     write_file("log", concat([recorded(7, 0, is_last: true), recorded(7, 1)]))
-    expect run_command(salvage_7)
-      == failure("the pages that begin with records 0 and 2 contradict each other")
+    expect run_command(salvage_7) == contradiction("0 (log at byte 0)", "2 (log at byte 2048)")
     expect read_file_bytes("store/records.pages") is none
   })
 }
 
 test "pages that differ only in a payload contradict each other" with scenarios {
   with_log(concat([recorded(7, 0), recorded(7, 1), with_other_payload(7, 1)]), () => {
-    expect run_command(salvage_7)
-      == failure("the pages that begin with records 2 and 2 contradict each other")
+    expect run_command(salvage_7) == contradiction("2 (log at byte 2048)", "2 (log at byte 4096)")
     expect read_file_bytes("store/records.pages") is none
   })
 }
@@ -212,8 +213,7 @@ test "different pages with the same checksum contradict each other" with scenari
   (low, high) = (with_framed_reading("12m"), with_framed_reading("99m"))
   expect low[2040..] == high[2040..]
   with_log(low + high, () => {
-    expect run_command(salvage_7)
-      == failure("the pages that begin with records 0 and 0 contradict each other")
+    expect run_command(salvage_7) == contradiction("0 (log at byte 0)", "0 (log at byte 2048)")
   })
 }
 
@@ -363,6 +363,29 @@ test "a copy's counts have commas, and its name is escaped" with scenarios {
 
       """
     expect run_command("salvage a é.log b --flight 7 --into s") == CommandResult { stdout: report }
+  })
+}
+
+test "copies that contradict each other are refused, with both pages' places" with scenarios {
+  hover = page_of(7, 2, [(50, "hover 108")])
+  expect checksums([hover]) == ["5a7169061b614336"]
+  with_log([], () => {
+    write_file("b.log", takeoff_page() + cruise_page())
+    write_file("a.log", concat(["xyz", takeoff_page(), hover]))
+    expect run_command("salvage b.log a.log --flight 7 --into store")
+      == contradiction("2 (b.log at byte 2048)", "2 (a.log at byte 2051)")
+    expect run_command("salvage a.log b.log --flight 7 --into store")
+      == contradiction("2 (a.log at byte 2051)", "2 (b.log at byte 2048)")
+    expect read_file_bytes("store/records.pages") is none
+  })
+}
+
+test "a contradiction gives the lower record first, and each page's first place" with scenarios {
+  (closing, after) = (recorded(7, 0, is_last: true), recorded(7, 1))
+  with_copies(concat([erased(), after, after]), closing, () => {
+    write_file("é", concat(["x", after, closing, closing]))
+    expect run_command("salvage a é b --flight 7 --into store")
+      == contradiction(`0 (\xc3\xa9 at byte 2049)`, "2 (a at byte 2048)")
   })
 }
 

@@ -43,6 +43,10 @@ pub fn Places.of(self, entry: Entry) -> [Place] {
 
 pub fn Places.name_of(self, copy_number: Int) -> Text { printable.text(@names[copy_number]) }
 
+pub fn Places.describe(self, place: Place) -> Text {
+  "{@name_of(place.copy_number)} at byte {place.offset}"
+}
+
 // How many of the flight's distinct pages a copy has, and how many of those no other copy has.
 pub data Share { pages: Int = 0, in_no_other: Int = 0 }
 

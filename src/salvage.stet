@@ -2,7 +2,7 @@
 import io
 import system
 import ./gaps { Gaps }
-import ./index { Contradiction, Index }
+import ./index { Entry, Index }
 import ./page { Flight }
 import ./places { Places }
 import ./source { Survey }
@@ -14,7 +14,7 @@ pub data LogCopy { name: Text, path: Path }
 pub type SalvageError =
   | log_inside_store(name: Text)
   | flight_not_found(other_flights: List<Flight>)
-  | contradiction(Contradiction)
+  | contradiction(earlier: Text, later: Text)
 
 SalvageError is Shown {
   fn text(self) -> LogLine {
@@ -23,8 +23,9 @@ SalvageError is Shown {
         "{name}: the log is inside the store's folder, so choose another folder"
       :flight_not_found([]) => "the log has no intact page of any flight"
       :flight_not_found(others) => "the log has no intact page of that flight, only of {others}"
-      :contradiction(pages) =>
-        "the pages that begin with records {pages.earlier} and {pages.later} contradict each other"
+      :contradiction(earlier, later) => system.unquoted_line(
+        "the pages that begin with records {earlier} and {later} contradict each other"
+      )
     }
   }
 }
@@ -72,11 +73,21 @@ pub fn run(copies: [LogCopy], flight: Flight, store_path: Path) -> Text {
     fail SalvageError.flight_not_found(found.other_flights.keys().sorted())
   }
 
-  salvaged = Index.of(flight, found.entries) catch pages { fail SalvageError.contradiction(pages) }
   places = Places.new(copies.map(each => system.raw_name_bytes(each.name)), found.places)
+  salvaged = Index.of(flight, found.entries) catch pair {
+    fail SalvageError.contradiction(
+      with_first_place(pair.earlier, found, places),
+      with_first_place(pair.later, found, places),
+    )
+  }
+
   old_pages =
     store.save(store_path, salvaged, entry => source.read_again(logs, places.of(entry)[0]))
   report(found, salvaged, places, old_pages)
+}
+
+fn with_first_place(entry: Entry, found: Survey, places: Places) -> Text {
+  "{entry.first_sequence} ({places.describe(found.first_place(entry))})"
 }
 
 fn report(found: Survey, salvaged: Index, places: Places, old_pages: Int) -> Text {

@@ -234,6 +234,11 @@ proof fn no_page_is_skipped(chunk: [u8], start: Int, at: Int, distance: Int) {
   }
 }
 
+// Goes by the whole entry, since pages that contradict each other may begin with the same record.
+pub fn Survey.first_place(self, entry: Entry) -> Place {
+  @places[@entries.find(entry) else panic("the entry came from this survey")]
+}
+
 // Reads a page that the survey found.
 pub fn read_again(logs: [io.File], place: Place) -> List<u8> {
   claim never uses files except [files.read]
