@@ -147,6 +147,17 @@ pub fn Index.matches(self, found: Index) -> Bool {
     and every i in 0..@entries.size { @entries[i].matches(found.entries[i]) }
 }
 
+// Tells this index's pages from any others. An index that has no digests has another answer than
+// the same one with them.
+pub fn Index.digest(self) -> u64 {
+  var digests = List<u8>()
+  for entry in @entries {
+    if entry.digest is some(digest) { digests.put_le64(digest) }
+  }
+
+  xxh.xxh64(digests)
+}
+
 pub fn Index.record_count(self) -> Int { @entries.sum(entry => Int(entry.count)) }
 
 // Returns the start and the end of the run of pages that span any time from `from` to `to`.

@@ -1,5 +1,7 @@
 // Where the copies of the log held each page.
-import ./index { Entry }
+import bytes { Bytes }
+import xxh
+import ./index { Entry, Index }
 import ./printable
 
 // Where a copy held the page that begins with record `first_sequence`. The copies are numbered from
@@ -14,7 +16,9 @@ pub type Places {
   claim every place in @all { place.copy_number < @names.size }
   claim every i in 1..@all.size { not is_before(@all[i], @all[i - 1]) }
 
-spec fn is_before(a: Place, b: Place) -> Bool {
+pub Places is Bytes { is_saved = true }
+
+fn is_before(a: Place, b: Place) -> Bool {
   if a.first_sequence != b.first_sequence { return a.first_sequence < b.first_sequence }
   if a.copy_number != b.copy_number { return a.copy_number < b.copy_number }
   a.offset < b.offset
@@ -60,4 +64,30 @@ pub fn Places.shares(self) -> List<Share> {
   }
 
   shares
+}
+
+// Returns the contents of the places' file. It ends with the digest of the index that they belong
+// to, and then a checksum.
+pub fn Places.encode(self, salvaged: Index) -> List<u8> {
+  var contents = bytes.encode(self)
+  contents.put_le64(salvaged.digest())
+  contents.put_le64(xxh.xxh64(contents))
+  contents
+}
+
+// What a store has of its places.
+pub type SavedPlaces = intact(Places) | absent | damaged
+
+// Another index's places count as none. They're left when a salvage is killed before it writes its
+// index, and the folder then has an index from an older release.
+pub fn Places.decode(contents: [u8], salvaged: Index) -> SavedPlaces {
+  if contents.size < 16 { return :damaged }
+  (digest_at, checksum_at) = (contents.size - 16, contents.size - 8)
+  if contents.le64(checksum_at) != xxh.xxh64(contents[..checksum_at]) { return :damaged }
+  if contents.le64(digest_at) != salvaged.digest() { return :absent }
+  :intact(bytes.try_decode<Places>(contents[..digest_at]) else return :damaged)
+}
+
+pub proof fn saved_places_read_back(places: Places, salvaged: Index) {
+  claim Places.decode(places.encode(salvaged), salvaged) == :intact(places)
 }

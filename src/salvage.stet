@@ -34,25 +34,27 @@ SalvageError is Shown {
 pub fn run(copies: [LogCopy], flight: Flight, store_path: Path) -> Text {
   // The copies are only read, and the store that's written contains none of them.
   claim never uses files except [files.read, store.save]
-  claim before store.save(folder, _, _) {
+  claim before store.save(folder, _, _, _) {
     every each in copies { io.is_within(each.path, folder) returned false }
   }
 
-  claim before store.save(_, saved, _) { saved.flight == flight }
+  claim before store.save(_, saved, _, _) { saved.flight == flight }
 
-  // The index that's saved has every intact page of the flight that a copy holds, and no other.
+  // The store is given every intact page of the flight that a copy holds, with all of its places,
+  // and no other page or place.
   claim store.save.calls.size <= 1
-  claim before store.save(_, saved, _) {
-    any Places.new(_, _) returned found {
-      source.are_placed(saved.entries, found.all)
-        and found.names.size == copies.size
-        and every contents: List<u8> {
-          every number, each in copies {
-            if io.holds(each.path.display(), contents) {
-              source.agrees_with_copy(saved.entries, found.all, number, contents, flight)
-            }
-          }
+  claim before store.save(_, saved, placed, _) {
+    source.are_placed(saved.entries, placed.all)
+      and placed.names == copies.map(each => system.raw_name_bytes(each.name))
+  }
+
+  claim before store.save(_, saved, placed, _) {
+    every contents: List<u8> {
+      every number, each in copies {
+        if io.holds(each.path.display(), contents) {
+          source.agrees_with_copy(saved.entries, placed.all, number, contents, flight)
         }
+      }
     }
   }
 
@@ -82,7 +84,7 @@ pub fn run(copies: [LogCopy], flight: Flight, store_path: Path) -> Text {
   }
 
   old_pages =
-    store.save(store_path, salvaged, entry => source.read_again(logs, places.of(entry)[0]))
+    store.save(store_path, salvaged, places, entry => source.read_again(logs, places.of(entry)[0]))
   report(found, salvaged, places, old_pages)
 }
 

@@ -1,17 +1,20 @@
-// A salvaged flight's folder, which has two files:
+// A salvaged flight's folder, which has three files:
 //
 //   records.pages  the flight's intact pages, in order. They're kept byte for byte, so that the
 //                  recorder's own checksums still protect them
 //   time.index     an entry for each of those pages, in the same order
+//   source.places  where the copies of the log held those pages. An older release's store has none
 //
 // Each file is replaced whole or not at all, and the index comes last. So a salvage is finished
 // exactly when there's an index, and after that nothing but the same salvage may write here.
 import io
 import ./index { Entry, Index }
 import ./page { Flight, Page, Record, Time }
+import ./places { Places, SavedPlaces }
 
 const records_name = "records.pages"
 const index_name = "time.index"
+const places_name = "source.places"
 
 pub type StoreError =
   | unfinished
@@ -34,12 +37,20 @@ StoreError is Shown {
 }
 
 // Writes the store, with the bytes that `read_page` gives for each entry. Saving the same salvage
-// again rewrites both files, which mends damaged records and whatever a failed sync left.
-// Returns how many of the pages are in the old format.
-pub fn save(path: Path, salvaged: Index, read_page: fn(Entry) -> List<u8> fails io.Error) -> Int {
-  // The index is written only once the records are safely on the disk.
+// again rewrites all the files, which mends damage and whatever a failed sync left, but it keeps
+// the places that the store has. Returns how many of the pages are in the old format.
+pub fn save(
+  path: Path,
+  salvaged: Index,
+  found: Places,
+  read_page: fn(Entry) -> List<u8> fails io.Error,
+) -> Int {
+  // The places are written only once the records are safely on the disk, and the index only once
+  // the places are too.
   claim before io.Folder.save(_, name, _, _, _) {
-    name == index_name and io.Folder.save_with(path: records_name, durable: true) returned _
+    io.Folder.save_with(path: records_name, durable: true) returned _
+      and (name == places_name
+        or (name == index_name and io.Folder.save(path: places_name, durable: true) returned _))
   }
 
   // The records file gets one page for each entry, in order: the page that the entry describes.
@@ -47,11 +58,23 @@ pub fn save(path: Path, salvaged: Index, read_page: fn(Entry) -> List<u8> fails 
   claim before add_page(_, bytes, _) { is_next_page(salvaged, bytes) }
 
   // The index that's written is this salvage's, and goes beside all of its pages.
-  claim before io.Folder.save(folder, _, contents, _, _) {
+  claim before io.Folder.save(folder, name, contents, _, _) {
     add_page.calls.size == salvaged.entries.size
       and add_page never failed
-      and contents == salvaged.encode()
+      and (name == places_name or contents == salvaged.encode())
       and every io.Folder.save_with(other, _, _, _, _) returned _ { identical(other, folder) }
+  }
+
+  // A finished salvage keeps its intact places. Any other store gets the ones that were found.
+  claim before io.Folder.save(_, name, contents, _, _) {
+    name == index_name
+      or ((any read_index(_) returned existing { existing is none })
+        and contents == found.encode(salvaged))
+      or any read_places(_, saved) returned had {
+        (any read_index(_) returned existing { existing == saved })
+          and contents
+            == if had is :intact(kept) { kept.encode(salvaged) } else { found.encode(salvaged) }
+      }
   }
 
   // Success means that the index is safely on the disk too.
@@ -81,12 +104,20 @@ pub fn save(path: Path, salvaged: Index, read_page: fn(Entry) -> List<u8> fails 
 
   folder = io.Folder.open_or_create(path)
   _lock = folder.lock()
-  if read_index(folder) is some(existing) and not existing.matches(salvaged) {
-    fail StoreError.holds_another_salvage(existing.flight)
+
+  // Without an index, any places that are here were left by a salvage that never finished.
+  var had = SavedPlaces.absent
+  if read_index(folder) is some(existing) {
+    if not existing.matches(salvaged) { fail StoreError.holds_another_salvage(existing.flight) }
+    had = read_places(folder, existing)
   }
 
   var old_pages = 0
   folder.save_with(records_name, add => { old_pages = add_pages(add, salvaged, read_page) })
+  folder.save(
+    places_name,
+    if had is :intact(kept) { kept.encode(salvaged) } else { found.encode(salvaged) },
+  )
   folder.save(index_name, salvaged.encode())
   old_pages
 }
@@ -163,6 +194,21 @@ fn read_index(folder: io.Folder) -> Index? {
 
   contents = folder.read(index_name) catch io.Error { reason: :missing, .. } { return none }
   Index.decode(contents) else fail StoreError.damaged_index
+}
+
+fn read_places(folder: io.Folder, saved: Index) -> SavedPlaces {
+  // Places that can't be read just now are never taken for none, so they aren't overwritten.
+  claim if succeeds {
+    (result is :absent and any io.Folder.read(_, name, _) failed error {
+      name == places_name and error.reason is :missing
+    })
+      or any io.Folder.read(_, name, _) returned contents {
+        name == places_name and result == Places.decode(contents, saved)
+      }
+  }
+
+  contents = folder.read(places_name) catch io.Error { reason: :missing, .. } { return :absent }
+  Places.decode(contents, saved)
 }
 
 // A finished salvage. Readers take no lock, since only the same salvage replaces its files.

@@ -1,6 +1,7 @@
 import codec
 import crc
 import system { FakeDisk }
+import ./places { Place }
 import ./recorder { Format, in_format, recorded, torn, with_other_payload }
 
 with Fs, Disk, FileInfo, FileControl = FakeDisk.new()
@@ -13,10 +14,29 @@ fn index_of(flight: Flight, numbers: [Int], format: Format = :flg2) -> Index {
   Index.of(flight, numbers.map(number => entry_of(in_format(format, recorded(flight, number)))))
 }
 
-fn save_pages(flight: Flight, numbers: [Int], format: Format = :flg2) {
-  _ = save("store", index_of(flight, numbers, format), entry => {
+// The places that the pages would have in one copy that held nothing else.
+fn places_in(name: Str, salvaged: Index) -> Places {
+  Places.new([name.bytes], List.filled_by(salvaged.entries.size, at => Place {
+    first_sequence: salvaged.entries[at].first_sequence,
+    copy_number: 0,
+    offset: 2048 * at,
+  }))
+}
+
+fn save_pages(flight: Flight, numbers: [Int], format: Format = :flg2, name: Str = "log") {
+  salvaged = index_of(flight, numbers, format)
+  _ = save("store", salvaged, places_in(name, salvaged), entry => {
     in_format(format, recorded(flight, entry.first_sequence / 2))
   })
+}
+
+fn save_page(salvaged: Index, bytes: [u8]) {
+  _ = save("store", salvaged, places_in("log", salvaged), _ => bytes)
+}
+
+fn saved_places() -> SavedPlaces {
+  opened = Store.open("store")
+  read_places(opened.folder, opened.index)
 }
 
 fn payloads(from: Time = 0, to: Time = 1000) -> Text {
@@ -54,7 +74,7 @@ test "a page that changed after the survey isn't saved" {
     with_other_payload(7, 0),
   )
 
-  expect save("store", index_of(7, [0]), _ => changed) fails StoreError.log_changed
+  expect save_page(index_of(7, [0]), changed) fails StoreError.log_changed
   expect Store.open("store") fails StoreError.unfinished
   expect io.list_names("store").is_empty()
 }
@@ -125,7 +145,13 @@ test "a store from before digests still answers, and the same salvage adds them"
   expect save_pages(7, [0, 2, 3], :flg1) fails StoreError.holds_another_salvage(7)
   expect save_pages(7, [0, 2], :flg2) fails StoreError.holds_another_salvage(7)
 
+  // A rerun that was killed before it replaced the index has given the store no places.
+  salvaged = index_of(7, [0, 2], :flg1)
+  io.save("store/source.places", places_in("killed", salvaged).encode(salvaged))
+  expect saved_places() == :absent
+
   save_pages(7, [0, 2], :flg1)
+  expect saved_places() == :intact(places_in("log", salvaged))
   expect payloads() == "f7r0 f7r1 f7r4 f7r5"
   expect Store.open("store").index == index_of(7, [0, 2], :flg1)
 }
@@ -135,6 +161,61 @@ test "a damaged index is neither used nor overwritten" {
   io.save("store/time.index", io.read("store/time.index")[1..])
   expect payloads() fails StoreError.damaged_index
   expect save_pages(6, [0]) fails StoreError.damaged_index
+}
+
+test "the same salvage keeps the places that the store has" {
+  save_pages(7, [0, 1], name: "first")
+  io.remove("store/records.pages")
+  save_pages(7, [0, 1], name: "second")
+  expect saved_places() == :intact(places_in("first", index_of(7, [0, 1])))
+  expect payloads() == "f7r0 f7r1 f7r2 f7r3"
+}
+
+test "an unfinished salvage's places aren't kept" {
+  save_pages(7, [0, 1], name: "first")
+  io.remove("store/time.index")
+  save_pages(7, [0, 1], name: "second")
+  expect saved_places() == :intact(places_in("second", index_of(7, [0, 1])))
+}
+
+test "places that are lost don't affect the records, and the same salvage replaces them" {
+  save_pages(7, [0, 1], name: "first")
+  other = index_of(7, [0, 1], :flg1)
+  (contents, expected) = each<(List<u8>?, SavedPlaces)>(
+    (none, :absent),
+    (places_in("other", other).encode(other), :absent),
+    (io.read("store/source.places") + [0], :damaged),
+  )
+
+  io.remove("store/source.places")
+  if contents is some(left) { io.save("store/source.places", left) }
+  expect saved_places() == expected
+  expect payloads() == "f7r0 f7r1 f7r2 f7r3"
+
+  save_pages(7, [0, 1], name: "second")
+  expect saved_places() == :intact(places_in("second", index_of(7, [0, 1])))
+}
+
+test "places that can't be read just now aren't replaced" {
+  save_pages(7, [0], name: "first")
+  Fs.denied = ["store/source.places"]
+  expect save_pages(7, [0], name: "second") fails io.Error { reason: :denied, .. }
+
+  Fs.denied = []
+  expect saved_places() == :intact(places_in("first", index_of(7, [0])))
+}
+
+test "places are damaged if any bit of their file is changed, or it's cut short" {
+  salvaged = index_of(7, [0, 1])
+  contents = places_in("log", salvaged).encode(salvaged)
+  for at in 0..contents.size {
+    expect Places.decode(contents[..at], salvaged) == :damaged
+    for bit in 0..8 {
+      var damaged = copy contents
+      damaged[at] ^= u8(1 << bit)
+      expect Places.decode(damaged, salvaged) == :damaged
+    }
+  }
 }
 
 type Padding = Int where 0 <= it <= 1990
@@ -157,13 +238,13 @@ test "one page passes for another only if all their bytes are the same" (
   mine = in_format(each(Format.all), page_with(padding, readings.map(pair => pair.0), is_framed))
   other = in_format(each(Format.all), page_with(padding, readings.map(pair => pair.1), is_framed))
   salvaged = Index.of(7, [entry_of(mine)])
-  _ = save("store", salvaged, _ => mine)
+  save_page(salvaged, mine)
 
   // In the same log, in a log that changes, in another log, and in the records file.
   (as_repeat, as_reread, as_rerun, as_stored) = (
     (Index.of(7, [entry_of(mine), entry_of(other)]) succeeds),
-    (save("store", salvaged, _ => other) succeeds),
-    (save("store", Index.of(7, [entry_of(other)]), _ => other) succeeds),
+    (save_page(salvaged, other) succeeds),
+    (save_page(Index.of(7, [entry_of(other)]), other) succeeds),
     (payloads_from(other) succeeds),
   )
 

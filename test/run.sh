@@ -83,5 +83,5 @@ cmp inner/records.pages original
 for magic in FLG1 FLG2; do
   yes "$magic" | tr -d '\n' | head -c 4000000 | cat - original > noisy.log
   expect_exit 0 "$PROGRAM" salvage noisy.log --flight 7 --into "$magic"
-  diff -r flight7 "$magic"
+  diff -r -x source.places flight7 "$magic"
 done
