@@ -172,6 +172,15 @@ pub fn Index.pages_between(self, from: Time, to: Time) -> (Int, Int) {
   (start, end)
 }
 
+// Returns the entry of the page that has a salvaged record.
+pub fn Index.entry_with(self, sequence: Int) -> Entry {
+  claim every entry in @entries {
+    if entry.first_sequence <= sequence < entry.next_sequence() { result == entry }
+  }
+
+  @entries[@entries.partition_point(entry => entry.next_sequence() <= sequence)]
+}
+
 // Returns the contents of the index's file, which ends with a checksum.
 pub fn Index.encode(self) -> List<u8> {
   var contents = bytes.encode(self)

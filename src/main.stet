@@ -4,7 +4,9 @@ import cli
 import error
 import io
 import ./gaps { Gaps }
+import ./index { Entry }
 import ./page { Flight, Record, Time }
+import ./places { Places }
 import ./printable
 import ./salvage { LogCopy }
 import ./sample
@@ -13,7 +15,7 @@ import ./store { Store }
 // What a shell reports for a program that was ended by a closed pipe.
 const reader_stopped_code = 141
 
-// About how many bytes of records are printed at a time.
+// About how many bytes of a lookup's lines are printed at a time.
 const batch_size = 16 * 1024
 
 // Files are changed in only these two ways, even by a command that's added later.
@@ -23,6 +25,7 @@ claim never uses files except [files.read, salvage.run, sample.write]
 type Command =
   | salvage(logs: Logs, SalvageOptions)  // copy a flight's intact records into a new store
   | find(store: cli.File, Period)        // print records: sequence number, time in ms, payload
+  | trace(store: cli.File, Period)       // print where the copies held each page
   | gaps(store: cli.File)                // list what couldn't be salvaged
   | sample(SampleOptions)                // make up a damaged log to try this on
 
@@ -68,7 +71,8 @@ fn run(command: Command) -> u8 {
       copies = logs.map(log => LogCopy { name: log.text(), path: log.path() })
       io.write_stdout(salvage.run(copies, options.flight, options.into.path()))
     }
-    :find(folder, period) => return find(Store.open(folder.path()), period)
+    :find(folder, period) => return look_up(Store.open(folder.path()), period, :records)
+    :trace(folder, period) => return look_up(Store.open(folder.path()), period, :places)
     :gaps(folder) => io.write_stdout(Gaps.of(Store.open(folder.path()).index).listing())
     :sample(options) =>
       io.write_stdout(sample.write(options.out.path(), options.pages, options.seed))
@@ -77,11 +81,14 @@ fn run(command: Command) -> u8 {
   0
 }
 
+// What a lookup prints.
+type Listing = records | places
+
 // Also warns of the gaps in the period, so that lost records aren't mistaken for silence.
-fn find(salvaged: Store, period: Period) -> u8 {
+fn look_up(salvaged: Store, period: Period, listing: Listing) -> u8 {
   claim if succeeds { print_gaps called }
 
-  print_records(salvaged, period) catch io.Error { reason: :closed, .. } {
+  print_lines(salvaged, period, listing) catch io.Error { reason: :closed, .. } {
     _ = print_gaps(salvaged, period)  // They may be going to the same pipe, as with `2>&1 | head`.
     return reader_stopped_code
   }
@@ -90,17 +97,29 @@ fn find(salvaged: Store, period: Period) -> u8 {
   0
 }
 
-fn print_records(salvaged: Store, period: Period) {
+fn print_lines(salvaged: Store, period: Period, listing: Listing) {
   var lines = ""
-  salvaged.each_record(period.from, period.to, (sequence, record) => {
-    lines += record_line(sequence, record)
+  each_line(salvaged, period, listing, line => {
+    lines += line
     if lines.size >= batch_size { flush(edit lines) }
   }) catch e {
-    flush(edit lines)  // The records before any damage are still good.
+    flush(edit lines)  // The lines before any damage are still good.
     fail e
   }
 
   flush(edit lines)
+}
+
+fn each_line(salvaged: Store, period: Period, listing: Listing, visit: fn(Str) fails io.Error) {
+  match listing {
+    :records => salvaged.each_record(period.from, period.to, (sequence, record) => {
+      visit(record_line(sequence, record))
+    })
+    :places => {
+      saved = salvaged.places()
+      salvaged.each_page(period.from, period.to, entry => visit(page_line(entry, saved)))
+    }
+  }
 }
 
 fn flush(edit lines: Text) {
@@ -122,6 +141,11 @@ fn record_line(sequence: Int, record: Record) -> Text {
   printable.add(edit line, record.payload)
   line.push('\n')
   line
+}
+
+fn page_line(entry: Entry, saved: Places) -> Text {
+  held_at = saved.of(entry).map(place => saved.describe(place))
+  "records {entry.first_sequence} to {entry.next_sequence() - 1}: {held_at.join(", ")}\n"
 }
 
 fn main() -> u8 {

@@ -296,6 +296,20 @@ test "the report says what each of two samples gave, in the order named" with sc
       expect run_command("salvage {first} {second} --flight 7 --into s")
         == CommandResult { stdout: report }
     }
+
+    // The store has kept the first salvage's places.
+    pages = """
+      records 96 to 127: a.log at byte 72686, b.log at byte 71680
+      records 160 to 191: a.log at byte 74780, b.log at byte 75776
+      records 192 to 223: a.log at byte 76828, b.log at byte 77824
+      records 224 to 255: a.log at byte 78876, b.log at byte 79872
+      records 256 to 287: a.log at byte 80924
+
+      """
+    expect run_command("trace s --from 2540 --to 5200") == CommandResult {
+      stdout: pages,
+      stderr: "missing: records 128 to 159, between 2540 ms and 3200 ms\n",
+    }
   })
 }
 
@@ -346,6 +360,10 @@ test "a copy that shares no page with another is salvaged, with a warning" with 
       """
     expect run_command("salvage one.log two.log old.log --flight 7 --into s")
       == CommandResult { stdout: report }
+    expect run_command("trace s --from 40 --to 59") == CommandResult {
+      stdout: "records 0 to 1: one.log at byte 3, one.log at byte 2051\n",
+      stderr: "missing: records 2 to 2, between 40 ms and 60 ms\n",
+    }
   })
 }
 
@@ -363,6 +381,8 @@ test "a copy's counts have commas, and its name is escaped" with scenarios {
 
       """
     expect run_command("salvage a é.log b --flight 7 --into s") == CommandResult { stdout: report }
+    expect run_command("trace s --from 12010").stdout
+      == "records 2400 to 2401: \\xc3\\xa9.log at byte 2455552\n"
   })
 }
 
@@ -436,6 +456,7 @@ test "a store with no index answers nothing" with scenarios {
     expect run_command("gaps store") == failure("the store holds no finished salvage")
     write_file("store/records.pages", recorded(7, 0))
     expect run_command("find store") == failure("the store holds no finished salvage")
+    expect run_command("trace store") == failure("the store holds no finished salvage")
   })
 }
 
@@ -584,7 +605,7 @@ test "the most extreme pages go from the log through to find" with scenarios {
   expect_salvage_of(crash, crash.edges().map(time => (time, time)))
 }
 
-const lookups: List<Text> = ["find store", "gaps store"]
+const lookups: List<Text> = ["find store", "gaps store", "trace store"]
 
 test "whatever fails, the store is whole or unfinished, and a rerun finishes it" with scenarios {
   with_log(damaged_log(), () => check_all_or_nothing(salvage_7, reads: lookups))
@@ -728,5 +749,86 @@ test "a damaged store says how to mend it" with scenarios {
     write_file("store/time.index", erased())
     expect run_command("gaps store")
       == failure("the store's index is damaged, so salvage into a new folder")
+  })
+}
+
+const damaged_trace = """
+  records 2 to 3: log at byte 8192
+  records 6 to 7: log at byte 12288, log at byte 14336
+  records 10 to 11: log at byte 2048
+
+  """
+
+test "trace answers from the store alone, with the pages that have a record in the period"
+    with scenarios {
+  with_log(damaged_log(), () => {
+    expect run_command(salvage_7).exit_code == 0
+    remove_file("log")
+    finished = store_files("store")
+
+    expect run_command("trace store")
+      == CommandResult { stdout: damaged_trace, stderr: damaged_gaps }
+    expect run_unread("trace store") == CommandResult { exit_code: 141, stderr: damaged_gaps }
+    expect run_command("trace store --from 31 --to 39") == CommandResult {}
+    expect run_command("trace store --from 2 --to 1").exit_code == 2
+    expect store_files("store") == finished
+  })
+}
+
+test "trace stops at damaged records, as find does" with scenarios {
+  with_log(damaged_log(), () => {
+    expect run_command(salvage_7).exit_code == 0
+    write_file("store/records.pages", recorded(7, 1))
+    expect run_command("trace store") == CommandResult {
+      ..failure("the store's records are damaged, so run the salvage again"),
+      stdout: "records 2 to 3: log at byte 8192\n",
+    }
+  })
+}
+
+test "places that are missing or damaged fail only trace, and a rerun adds them" with scenarios {
+  with_log(damaged_log(), () => {
+    expect run_command(salvage_7).exit_code == 0
+    (finished, found) = (store_files("store"), run_command("find store"))
+
+    // Without that file, the store is as the last release wrote it.
+    if each(true, false) {
+      remove_file("store/source.places")
+      expect run_command("trace store")
+        == failure("the store has no places, so run the salvage again")
+    } else {
+      contents = read_file_bytes("store/source.places") else panic("it was saved")
+      write_file("store/source.places", contents.replace("log", "dog"))
+      expect run_command("trace store")
+        == failure("the store's places are damaged, so run the salvage again")
+    }
+
+    expect run_command("find store") == found
+    expect run_command("gaps store") == CommandResult { stdout: damaged_gaps }
+    expect run_command(salvage_7).exit_code == 0
+    expect store_files("store") == finished
+  })
+}
+
+test "copies are the same salvage only if they give just the store's pages" with scenarios {
+  with_copies(recorded(7, 0), recorded(7, 1), () => {
+    expect run_command(salvage_both).exit_code == 0
+    finished = store_files("store")
+
+    write_file("more", recorded(7, 2))
+    write_file("other", with_other_payload(7, 1))
+    for names in ["a", "a b more", "a other"] {
+      expect run_command("salvage {names} --flight 7 --into store")
+        == failure("the store holds a different salvage, of flight 7, so choose a new folder")
+      expect store_files("store") == finished
+    }
+
+    write_file("joined", recorded(7, 1) + recorded(7, 0))
+    for names in ["joined", "b joined a"] {
+      write_file("store/records.pages", erased())
+      expect run_command("salvage {names} --flight 7 --into store")
+        == run_command("salvage {names} --flight 7 --into fresh{names.size}")
+      expect store_files("store") == finished
+    }
   })
 }

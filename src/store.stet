@@ -20,6 +20,8 @@ pub type StoreError =
   | unfinished
   | damaged_index
   | damaged_records
+  | damaged_places
+  | no_places
   | holds_another_salvage(Flight)
   | log_changed
 
@@ -29,6 +31,8 @@ StoreError is Shown {
       :unfinished => "the store holds no finished salvage"
       :damaged_index => "the store's index is damaged, so salvage into a new folder"
       :damaged_records => "the store's records are damaged, so run the salvage again"
+      :damaged_places => "the store's places are damaged, so run the salvage again"
+      :no_places => "the store has no places, so run the salvage again"
       :holds_another_salvage(flight) =>
         "the store holds a different salvage, of flight {flight}, so choose a new folder"
       :log_changed => "the log changed while it was being salvaged"
@@ -275,6 +279,33 @@ pub fn Store.each_record(self, from: Time, to: Time, visit: fn(Int, Record) fail
 
       if from <= record.time <= to { visit_record(visit, found.first_sequence + i, record) }
     }
+  }
+}
+
+// Visits the entry of each page that has a record from `from` to `to`, in order. The index alone
+// can't say which those are, since the period may fall between two of a page's records.
+pub fn Store.each_page(self, from: Time, to: Time, visit: fn(Entry) fails io.Error) {
+  var next_sequence = 0
+  @each_record(from, to, (sequence, _) => {
+    if sequence < next_sequence { return }
+    entry = @index.entry_with(sequence)
+    next_sequence = entry.next_sequence()
+    visit(entry)
+  })
+}
+
+pub fn Store.places(self) -> Places {
+  // They come from a file that's intact, and was written for this index.
+  claim if succeeds {
+    any io.Folder.read(_, name, _) returned contents {
+      name == places_name and Places.decode(contents, @index) == :intact(result)
+    }
+  }
+
+  match read_places(@folder, @index) {
+    :intact(saved) => saved
+    :absent => fail StoreError.no_places
+    :damaged => fail StoreError.damaged_places
   }
 }
 

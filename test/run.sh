@@ -40,7 +40,7 @@ expect_exit 1 sh -c '"$PROGRAM" find flight7 --from 2500 --to 2700 2> /dev/full'
 expect_exit 0 sh -c '"$PROGRAM" find flight7 --from 2500 --to 2500 2> /dev/full'
 
 # A lookup whose reader stops early still warns of all the period's gaps.
-expect_exit 0 "$PROGRAM" sample --out long.log --pages 2000
+expect_exit 0 "$PROGRAM" sample --out long.log --pages 10000
 expect_exit 0 "$PROGRAM" salvage long.log --flight 7 --into long
 expect_exit 0 "$PROGRAM" find long --from 2500
 expect_text err 'ending unconfirmed'
@@ -59,6 +59,23 @@ test "$(cat cut_code)" -eq 141
 cat out err | cmp - both
 expect_exit 1 sh -c '"$PROGRAM" find long > /dev/full'
 expect_text err 'the disk is full'
+
+# A trace treats its reader and its gaps in the same way.
+expect_exit 0 "$PROGRAM" trace long
+rm cut_code
+{ "$PROGRAM" trace long 2> cut_gaps || echo $? > cut_code; } | head -5 > cut_pages
+head -5 out | cmp - cut_pages
+cmp err cut_gaps
+test "$(cat cut_code)" -eq 141
+expect_exit 1 sh -c '"$PROGRAM" trace long 2> /dev/full'
+
+# A copy's name is kept as it was typed, whatever bytes it has.
+odd_name=$(printf './a b\\\n\377')
+cp crash.log "$odd_name"
+expect_exit 0 "$PROGRAM" salvage "$odd_name" crash.log --flight 7 --into odd
+expect_text out 'copy ./a b\x5c\x0a\xff: 43 pages, 0 in no other copy'
+expect_exit 0 "$PROGRAM" trace odd --from 2500 --to 2500
+expect_text out 'records 96 to 127: ./a b\x5c\x0a\xff at byte 72686, crash.log at byte 72686'
 
 # No link leads a write to the log.
 mkdir hard soft inner
@@ -84,4 +101,6 @@ for magic in FLG1 FLG2; do
   yes "$magic" | tr -d '\n' | head -c 4000000 | cat - original > noisy.log
   expect_exit 0 "$PROGRAM" salvage noisy.log --flight 7 --into "$magic"
   diff -r -x source.places flight7 "$magic"
+  expect_exit 0 "$PROGRAM" trace "$magic" --from 2500 --to 2500
+  test "$(cat out)" = 'records 96 to 127: noisy.log at byte 4072686'
 done
