@@ -48,20 +48,21 @@ fn Tick.after(self, time: Int) -> u32 {
   u32(min(time + step, highest))
 }
 
-pub data Survivor { sequence: Int, time: Int, payload: List<u8> }
+pub data Survivor { sequence: Int, time: Int, payload: List<u8>, page_number: Int }
 
 pub data Crash {
   log: List<u8> = [],
   intact_pages: List<List<u8>> = [],
   old_pages: Int = 0,  // How many of those are in the old format.
   survivors: List<Survivor> = [],
-  is_closed: Bool = false,  // The closing page survived.
+  finds: List<(Int, Int)> = [],  // The number and offset of each intact page, in the log's order.
+  is_closed: Bool = false,       // The closing page survived.
 }
 
 pub fn Plan.crash(self) -> Crash {
   total = @pages.sum(((shape, _, _)) => shape.records().size)
   var sequence = if @ends_at_highest_sequence { highest + 1 - total } else { 0 }
-  var crash = Crash {}, slots = List<List<u8>>(), time: u32 = 0
+  var crash = Crash {}, slots = List<(Int, Fate, List<u8>)>(), time: u32 = 0
   for number, (shape, format, fate) in @pages {
     survives = fate is :intact | :repeated
     var records = List<Record>()
@@ -69,7 +70,12 @@ pub fn Plan.crash(self) -> Crash {
       time = tick.after(time)
       records.push(Record { time, payload })
       if survives {
-        crash.survivors.push(Survivor { sequence: sequence + i, time, payload })
+        crash.survivors.push(Survivor {
+          sequence: sequence + i,
+          time,
+          payload,
+          page_number: number,
+        })
       }
     }
 
@@ -77,7 +83,7 @@ pub fn Plan.crash(self) -> Crash {
     written = Page { flight: 7, first_sequence: u32(sequence), is_last, records }
     new = in_format(format, page.encode(written) else panic("it fits"))
     before = in_format(@leftovers, page.encode(Page { ..written, flight: 6 }) else panic("it fits"))
-    slots.push(left_in_log(fate, new, before))
+    slots.push((number, fate, left_in_log(fate, new, before)))
     if survives { crash.intact_pages.push(new) }
     if survives and format == :flg1 { crash.old_pages += 1 }
     crash.is_closed = is_last and survives
@@ -86,7 +92,12 @@ pub fn Plan.crash(self) -> Crash {
 
   var rng = random.new(@shuffle)
   rng.shuffle(edit slots)
-  crash.log = slots.join([])
+  for (number, fate, bytes) in slots {
+    if fate is :intact | :repeated { crash.finds.push((number, crash.log.size)) }
+    if fate is :repeated { crash.finds.push((number, crash.log.size + 2048)) }
+    crash.log.extend(bytes)
+  }
+
   crash
 }
 
@@ -129,6 +140,83 @@ pub fn Crash.gaps(self, from: Int = 0, to: Int = highest) -> Text {
 
   if not @is_closed and time <= to {
     text += "ending unconfirmed: any records from {expected} on, from {time} ms\n"
+  }
+
+  text
+}
+
+// Another read of the same card, with a fate for each page that a plan can have.
+pub data Reread { fates: [Fate; 8], shuffle: Int }
+pub type Rereads = List<Reread> where it.size <= 3
+
+// Several copies of one log, and what a log with all of their intact pages would give.
+pub data Copies { named: List<(Text, Crash)>, whole: Crash }
+
+pub fn Plan.copies(self, rereads: Rereads) -> Copies {
+  var named: List<(Text, Crash)> = [("log", @crash())], best = copy self
+  for at, reread in rereads {
+    var plan = Plan { ..self, shuffle: reread.shuffle }
+    for number in 0..@pages.size {
+      plan.pages[number].2 = reread.fates[number]
+      if reread.fates[number] is :intact | :repeated { best.pages[number].2 = :intact }
+    }
+
+    named.push(("copy{at}", plan.crash()))
+  }
+
+  Copies { named, whole: best.crash() }
+}
+
+fn Crash.page_numbers(self) -> Set<Int> { Set.of(@finds.map(find => find.0)) }
+
+fn Copies.in_no_other(self, crash: Crash) -> Int {
+  crash.page_numbers().count(number => {
+    @named.count(((_, other)) => other.page_numbers().has(number)) == 1
+  })
+}
+
+fn counted(count: Int, noun: Str) -> Text {
+  "{count.with_commas()} {noun}{if count == 1 { "" } else { "s" }}"
+}
+
+// The report, without its lines on other flights and torn bytes.
+pub fn Copies.report(self) -> Text {
+  pages = @whole.intact_pages.size
+  var text = "flight 7: salvaged {counted(@whole.survivors.size, "record")} "
+  text += "from {counted(pages, "page")}\n"
+  for (name, crash) in @named {
+    if @named.size == 1 { continue }
+    text += "copy {name}: {counted(crash.intact_pages.size, "page")}, "
+    text += "{@in_no_other(crash)} in no other copy\n"
+  }
+
+  repeats = @named.sum(((_, crash)) => crash.finds.size) - pages
+  if repeats > 0 { text += "left out: {counted(repeats, "repeated page")}\n" }
+  text += @whole.warning()
+
+  with_pages = @named.filter(((_, crash)) => not crash.finds.is_empty())
+  for (name, crash) in with_pages {
+    if with_pages.size == 1 or @in_no_other(crash) < crash.intact_pages.size { continue }
+    text += "warning: {name} shares no page of this flight with another copy, "
+    text += "so check that it is from the same recorder\n"
+  }
+
+  text + if @whole.gaps() == "" { "no gaps\n" } else { @whole.gaps() }
+}
+
+pub fn Copies.traced(self, from: Int = 0, to: Int = highest) -> Text {
+  var text = ""
+  for records in @whole.survivors.chunks_by(record => record.page_number) {
+    if not records.any(record => from <= record.time <= to) { continue }
+    var places = List<Text>()
+    for (name, crash) in @named {
+      for (number, offset) in crash.finds {
+        if number == records[0].page_number { places.push("{name} at byte {offset}") }
+      }
+    }
+
+    text += "records {records[0].sequence} to {records[records.size - 1].sequence}: "
+    text += "{places.join(", ")}\n"
   }
 
   text

@@ -6,7 +6,7 @@ import server/scenarios {
   CommandResult, check_all_or_nothing, check_concurrent, main_host, read_file_bytes, run_command,
   remove_file, start_command, write_file,
 }
-import ./flights { Crash, Plan }
+import ./flights { Copies, Crash, Plan, Reread, Rereads }
 import ./page { Page }
 import ./recorder {
   Fate, Format, erased, full_of_readings, impact_page, in_format, left_in_log, recorded, resealed,
@@ -582,6 +582,46 @@ test "pages of any shape go from the log through to find" (plan: Plan) with scen
   expect_salvage_of(crash, [(a, a), (min(a, b), max(a, b))])
 }
 
+// Salvages the copies, and compares the report, the store and its trace with the model.
+fn expect_salvage_of_copies(copies: Copies, periods: [(Int, Int)]) {
+  with_log([], () => {
+    for (name, crash) in copies.named { write_file(name, crash.log) }
+    (names, whole) = (copies.named.map(named => named.0), copies.whole)
+    salvaged = run_command("salvage {names.join(" ")} --flight 7 --into store")
+    expect salvaged.exit_code == if whole.survivors.is_empty() { 1 } else { 0 }
+    if whole.survivors.is_empty() { return }
+
+    modeled = salvaged.stdout.lines().filter(line => {
+      not line.ends_with(" of flight 6") and not line.ends_with(" torn or blank")
+    })
+
+    expect modeled == copies.report().lines()
+    expect run_command("find store")
+      == CommandResult { stdout: whole.records(), stderr: whole.gaps() }
+    expect run_command("trace store")
+      == CommandResult { stdout: copies.traced(), stderr: whole.gaps() }
+    for (from, to) in periods {
+      expect run_command("trace store --from {from} --to {to}")
+        == CommandResult { stdout: copies.traced(from, to), stderr: whole.gaps(from, to) }
+    }
+
+    // The order of the copies only affects the places.
+    expect run_command("salvage {names.reversed().join(" ")} --flight 7 --into reversed").exit_code
+      == 0
+    for file in ["records.pages", "time.index"] {
+      expect read_file_bytes("reversed/{file}") == read_file_bytes("store/{file}")
+    }
+
+    for (name, crash) in copies.named { expect read_file_bytes(name) == crash.log }
+  })
+}
+
+test "any copies of a log go through to trace" (plan: Plan, rereads: Rereads) with scenarios {
+  copies = plan.copies(rereads)
+  (a, b) = (sim.one_of(copies.whole.edges()), sim.one_of(copies.whole.edges()))
+  expect_salvage_of_copies(copies, [(a, a), (min(a, b), max(a, b))])
+}
+
 test "the most extreme pages go from the log through to find" with scenarios {
   format = each(Format.all)
   plan = Plan {
@@ -603,6 +643,24 @@ test "the most extreme pages go from the log through to find" with scenarios {
   crash = plan.crash()
   expect crash.survivors.size == 682 and crash.survivors[681].time == u32.max_value()
   expect_salvage_of(crash, crash.edges().map(time => (time, time)))
+}
+
+test "the highest times and sequence numbers go through to trace" with scenarios {
+  plan = Plan {
+    pages: [
+      (:few([(:tie, []), (:leap, [])]), :flg1, :intact),
+      (:crowded(:tie), :flg2, :blank),
+      (:few([(:to_highest, [])]), :flg2, :repeated),
+    ],
+    leftovers: :flg2,
+    landed: true,
+    ends_at_highest_sequence: true,
+    shuffle: 1,
+  }
+
+  copies = plan.copies([Reread { fates: [:intact; 8], shuffle: 2 }])
+  expect copies.traced().contains("records 4294967295 to 4294967295: ")
+  expect_salvage_of_copies(copies, copies.whole.edges().map(time => (time, time)))
 }
 
 const lookups: List<Text> = ["find store", "gaps store", "trace store"]
