@@ -702,6 +702,43 @@ test "the index never points to a missing record, and a rerun gives the same fil
   })
 }
 
+// What the folder held of another copy's salvage, which had the same pages.
+type Earlier = nothing | finished | unfinished | without_places | with_damaged_places
+
+fn leave_in(folder: Str, earlier: Earlier) {
+  if earlier == :nothing { return }
+  expect run_command("salvage joined --flight 7 --into {folder}").exit_code == 0
+  match earlier {
+    :nothing | :finished => {}
+    :unfinished => remove_file("{folder}/time.index")
+    :without_places => remove_file("{folder}/source.places")
+    :with_damaged_places => write_file("{folder}/source.places", erased())
+  }
+}
+
+test "whatever fails, the store has all of its places or none" with scenarios {
+  earlier = each(Earlier.all)
+  (a, b) = (recorded(7, 0) + recorded(7, 1), recorded(7, 1) + recorded(7, 3))
+  with_copies(a, b, () => {
+    write_file("joined", a + b)
+    leave_in("reference", earlier)
+    expect run_command("salvage a b --flight 7 --into reference").exit_code == 0
+    whole = run_command("trace reference")
+    expect whole.stdout.contains("joined") == (earlier == :finished)
+
+    leave_in("store", earlier)
+    before = run_command("trace store")
+    interrupted = simulate(() => run_command(salvage_both))
+
+    after = run_command("trace store")
+    expect after == whole or (after == before and interrupted.exit_code != 0)
+
+    expect run_command(salvage_both).exit_code == 0
+    expect store_files("store") == store_files("reference")
+    expect read_file_bytes("a") == a and read_file_bytes("b") == b
+  })
+}
+
 table Concurrent | arguments: Str {
   flight_7       | "salvage log --flight 7 --into store"
   flight_6       | "salvage log --flight 6 --into store"
@@ -712,6 +749,16 @@ test "two commands at once act as if one ran after the other" with scenarios {
   (first, second) = (each(Concurrent.all), each(Concurrent.all))
   with_log(damaged_log(), () => {
     check_concurrent(first.arguments, second.arguments, reads: lookups)
+  })
+}
+
+test "a salvage of other copies, or a trace, acts as if it ran before or after" with scenarios {
+  other = each("salvage b a --flight 7 --into store", "trace store")
+  earlier = each(Earlier.nothing, Earlier.without_places)
+  with_copies(recorded(7, 0), recorded(7, 0), () => {
+    write_file("joined", recorded(7, 0))
+    leave_in("store", earlier)
+    check_concurrent(salvage_both, other, reads: lookups)
   })
 }
 

@@ -1,5 +1,6 @@
 #!/bin/sh
-# Salvages a log of 200 MB, checks every record and gap, and kills the real process as it works.
+# Salvages a log of 200 MB, checks every record, gap and place, and kills the real process as it
+# works.
 set -eu
 
 intact=$("$PROGRAM" sample --out log --pages 100000 | cut -d ' ' -f 5 | tr -d ,)
@@ -20,11 +21,12 @@ awk '
   END { if (wrong || holes != 0 || ending != expected) { print "wrong at " expected; exit 1 } }
 ' gaps records
 
-# After any kill, an index has all of its records, and a rerun gives the same files.
+# After any kill, an index has all of its records and places, and a rerun gives the same files.
 check_after_kill() {
   if [ -e store/time.index ]; then
     cmp store/time.index whole/time.index
     cmp store/records.pages whole/records.pages
+    cmp store/source.places whole/source.places
   else
     code=0
     "$PROGRAM" find store > found 2> errors || code=$?
@@ -83,5 +85,20 @@ mkdir empty
 kill_when is_writing_records empty
 kill_when has_records_but_no_index empty
 kill_when is_writing_records whole
+
+# With a second copy, each page has the places that the two copies' own salvages give it.
+"$PROGRAM" sample --out other --pages 100000 --seed 2 > /dev/null
+"$PROGRAM" salvage log other --flight 7 --into both > report
+"$PROGRAM" salvage other --flight 7 --into alone > /dev/null
+"$PROGRAM" trace both > traced 2> /dev/null
+for store in whole alone; do "$PROGRAM" trace "$store" 2> /dev/null; done | sort -s -n -k 2,2 | awk '
+  $2 == page { sub(/^[^:]*: /, ", "); printf "%s", $0; next }
+  { printf "%s%s", separator, $0; page = $2; separator = "\n" }
+  END { print "" }
+' page=-1 | cmp - traced
+
+# The last place of the last page has that page.
+set -- $(tail -1 traced | sed 's/.*[:,] //')
+tail -c 2048 both/records.pages | cmp -n 2048 - "$1" 0 "$4"
 
 test "$(cksum < log)" = "$log_sum"
