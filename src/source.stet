@@ -141,6 +141,8 @@ fn survey(
     filled = log.read_at(start, edit buffer)
     found.scan(copy_number, flight, buffer[..filled], start, edit readable_end)
     if filled < buffer.size {
+      // A short pipe gets this far. Going back refuses it now, and not once the store is begun.
+      _ = log.read_exact(0, 1)
       found.unreadable_bytes += start + filled - readable_end
       return found
     }

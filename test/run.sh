@@ -77,6 +77,13 @@ expect_text out 'copy ./a b\x5c\x0a\xff: 43 pages, 0 in no other copy'
 expect_exit 0 "$PROGRAM" trace odd --from 2500 --to 2500
 expect_text out 'records 96 to 127: ./a b\x5c\x0a\xff at byte 72686, crash.log at byte 72686'
 
+# A pipe is refused before anything is written, even if no page is needed from it.
+for names in '/dev/stdin crash.log' 'crash.log /dev/stdin'; do
+  expect_exit 1 sh -c 'cat crash.log | "$PROGRAM" salvage $0 --flight 7 --into piped' "$names"
+  expect_text err '/dev/stdin (a pipe'
+  test ! -e piped
+done
+
 # No link leads a write to the log.
 mkdir hard soft inner
 ln crash.log hard/records.pages
