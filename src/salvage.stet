@@ -65,7 +65,9 @@ pub fn run(copies: [LogCopy], flight: Flight, store_path: Path) -> Text {
   claim if succeeds and store.is_old_page_added() { result.contains(" in the old format") }
 
   var logs = List<io.File>()
-  for each in copies {
+  for done, each in copies {
+    invariant logs.size == done and every i in 0..done { logs[i].name == copies[i].path.display() }
+
     logs.push(io.open(each.path))
     if io.is_within(each.path, store_path) { fail SalvageError.log_inside_store(each.name) }
   }
@@ -83,6 +85,9 @@ pub fn run(copies: [LogCopy], flight: Flight, store_path: Path) -> Text {
     )
   }
 
+  proof source.agreement_carries_over(
+    found.entries, found.places, salvaged.entries, places.all, flight,
+  )
   old_pages =
     store.save(store_path, salvaged, places, entry => source.read_again(logs, places.of(entry)[0]))
   report(found, salvaged, places, old_pages)

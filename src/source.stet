@@ -76,6 +76,27 @@ pub spec fn agrees_with_copy(
     and invents_no_place(entries, places, copy_number, contents, flight)
 }
 
+// What agrees with a copy still does if it's reordered, loses its repeats, or gains the pages and
+// places of other copies.
+pub proof fn agreement_carries_over(
+  entries: [Entry],
+  places: [Place],
+  new_entries: [Entry],
+  new_places: [Place],
+  flight: Flight,
+) {
+  require every entry in entries { new_entries.has(entry) }
+  require every place in places { new_places.has(place) }
+  claim every contents: List<u8> {
+    every number: Int {
+      if agrees_with_copy(entries, places, number, contents, flight)
+          and every place in new_places { place.copy_number != number or places.has(place) } {
+        agrees_with_copy(new_entries, new_places, number, contents, flight)
+      }
+    }
+  }
+}
+
 // Searches each copy alone, so that no page is pieced together from two.
 pub fn survey_all(logs: [io.File], flight: Flight) -> Survey {
   claim never uses files except [files.read]
@@ -95,7 +116,24 @@ pub fn survey_all(logs: [io.File], flight: Flight) -> Survey {
   }
 
   var found = Survey {}
-  for number, log in logs { found.append(survey(log, number, flight)) }
+  for number, log in logs {
+    invariant are_placed(found.entries, found.places)
+    invariant every place in found.places { place.copy_number < number }
+    invariant every contents: List<u8> {
+      every done in 0..number {
+        if io.holds(logs[done].name, contents) {
+          agrees_with_copy(found.entries, found.places, done, contents, flight)
+        }
+      }
+    }
+
+    next = survey(log, number, flight)
+    spec (before, added) = (found, next)
+    found.append(next)
+    proof agreement_carries_over(before.entries, before.places, found.entries, found.places, flight)
+    proof agreement_carries_over(added.entries, added.places, found.entries, found.places, flight)
+  }
+
   found
 }
 
