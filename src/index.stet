@@ -100,7 +100,8 @@ spec fn may_follow(later: Entry, earlier: Entry) -> Bool {
 pub fn Index.of(flight: Flight, found: [Entry]) -> Index fails Contradiction {
   require found.size >= 1
 
-  // No page is lost or made up, and it's refused exactly when there's a contradiction.
+  // No page is lost or made up, and it's refused exactly when there's a contradiction, which it
+  // names.
   claim if succeeds { result.flight == flight }
   claim if succeeds {
     every entry in found { result.entries.has(entry) }
@@ -110,10 +111,11 @@ pub fn Index.of(flight: Flight, found: [Entry]) -> Index fails Contradiction {
     every entry in result.entries { found.has(entry) }
   }
 
-  claim if fails {
-    any a in found {
-      any b in found { contradict(a, b) }
-    }
+  claim if fails Contradiction { earlier, later } {
+    found.has(earlier)
+      and found.has(later)
+      and contradict(earlier, later)
+      and earlier.first_sequence <= later.first_sequence
   }
 
   claim if succeeds {
@@ -138,6 +140,16 @@ pub fn Index.of(flight: Flight, found: [Entry]) -> Index fails Contradiction {
   }
 
   Index { flight, entries }
+}
+
+// The index, and so the records and the gaps, don't depend on the order in which the pages were
+// found, or on how often. `Index.of` claims that its result has just the entries that it was given.
+pub proof fn pages_decide_index(a: Index, b: Index) {
+  require every entry in a.entries { b.entries.has(entry) }
+  require every entry in b.entries { a.entries.has(entry) }
+  claim a.entries == b.entries
+
+  same_members_sorted(a.entries, b.entries, (x, y) => x.first_sequence < y.first_sequence)
 }
 
 // Whether this saved index is of the same salvage as one that was just made.
