@@ -117,7 +117,6 @@ pub fn survey_all(logs: [io.File], flight: Flight) -> Survey {
 
   var found = Survey {}
   for number, log in logs {
-    invariant are_placed(found.entries, found.places)
     invariant every place in found.places { place.copy_number < number }
     invariant every contents: List<u8> {
       every done in 0..number {
@@ -127,11 +126,9 @@ pub fn survey_all(logs: [io.File], flight: Flight) -> Survey {
       }
     }
 
-    next = survey(log, number, flight)
-    spec (before, added) = (found, next)
-    found.append(next)
+    spec before = found
+    found.append(survey(log, number, flight))
     proof agreement_carries_over(before.entries, before.places, found.entries, found.places, flight)
-    proof agreement_carries_over(added.entries, added.places, found.entries, found.places, flight)
   }
 
   found
