@@ -91,7 +91,8 @@ kill_when is_writing_records whole
 "$PROGRAM" salvage log other --flight 7 --into both > report
 "$PROGRAM" salvage other --flight 7 --into alone > /dev/null
 "$PROGRAM" trace both > traced 2> /dev/null
-for store in whole alone; do "$PROGRAM" trace "$store" 2> /dev/null; done | sort -s -n -k 2,2 | awk '
+for store in whole alone; do "$PROGRAM" trace "$store" 2> /dev/null; done > apart
+sort -s -n -k 2,2 apart | awk '
   $2 == page { sub(/^[^:]*: /, ", "); printf "%s", $0; next }
   { printf "%s%s", separator, $0; page = $2; separator = "\n" }
   END { print "" }
