@@ -1,7 +1,9 @@
 # Notes
 
 ## Open questions about the spec
-None.
+- **Should a rerun replace damaged places?** The ticket says that a store keeps the places that it
+  has, and doesn't say how damaged ones are mended. For now they count as lost, and the rerun saves
+  those of its own copies, which may not be the copies that the store was first made from.
 
 ## Rules that must always hold
 1. No copy of the log is ever modified.
@@ -31,6 +33,7 @@ None.
   count as two copies, which share all their pages.
 - If any copy can't be read, or is inside the store's folder, the salvage names it, exits with 1 and
   writes nothing.
+- All the copies are open at once, so there can't be more than the system's limit on open files.
 - The report escapes a copy's name as a place does.
 - An interrupted salvage starts over, and until one finishes the store answers no lookups.
 - A flight with no intact page in any copy is a failure and makes no store, since its number may be

@@ -1,7 +1,8 @@
 # flightlog
 
-Salvages one flight's records from a damaged flight log into a new store with an index by time. It
-leaves out torn pages and other flights' leftovers, and lists every gap.
+Salvages one flight's records from one or more copies of a damaged flight log into a new store with
+an index by time. It leaves out torn pages and other flights' leftovers, lists every gap, and traces
+each record to its source.
 
     stet build -o tmp/flightlog
     cd tmp
@@ -26,7 +27,8 @@ If the reader of the records stops early, as `head` does, `find` stops printing 
 all of the period's gaps, and exits with 141.
 
 If a salvage is interrupted, run it again. The exit code is 0 for success, even with gaps, 1 for a
-failure and 2 for a wrong command line. A log of 2 GB took about 2 seconds and 100 MB of memory.
+failure and 2 for a wrong command line. A log of 2 GB took about 3 seconds and 120 MB of memory,
+and two such copies took about 4 seconds and 200 MB.
 
 A log or a flight may mix pages of the new format, `FLG2`, and of the old one, `FLG1`. They're
 described in src/page.stet, and the store's format in src/store.stet.
@@ -37,40 +39,83 @@ old pages went into the store, `salvage` counts them just before the gaps, and s
 
     warning: 2 pages in the old format, whose checksum can miss a torn write
 
-Repeats and other flights' pages aren't counted, and `find` and `gaps` don't repeat the warning.
+Repeats and other flights' pages aren't counted, and the other commands don't repeat the warning.
+
+## Several copies
+A failing card loses different pages each time it's read, so name all the copies that you have:
+
+    ./flightlog sample --out a.log
+    ./flightlog sample --out b.log --seed 4
+    ./flightlog salvage a.log b.log --flight 7 --into both
+    ./flightlog trace both --from 4900 --to 5200
+
+With more than one copy, the report counts the flight's distinct pages in each. Its "left out" lines
+total all the copies, and every find of a page after its first is a repeat.
+
+    copy a.log: 43 pages, 4 in no other copy
+
+`trace` prints each page that has a record in the period, with the page's whole range and every
+place that held it, by the order named and then by offset. A name is as it was typed, and is escaped
+like a payload. It needs only the store, and treats gaps, damage and a reader that stops as `find`
+does.
+
+    records 224 to 255: a.log at byte 78876, b.log at byte 79872
+    records 256 to 287: a.log at byte 80924
+
+Copies that give just the pages of a finished store are the same salvage, whatever their names,
+number or order. Such a rerun mends the records and reports on its own copies, but the store keeps
+the places that it has. More, fewer or other pages take a new folder. A store from an earlier
+release has no places, and a rerun adds them.
+
+**Another drone may have a flight with the same number.** If you name a copy of its log, and no two
+pages contradict each other, its records are salvaged as your flight's. So if several copies have
+pages of the flight, each one that shares none of them gets a line just before the gaps:
+
+    warning: b.log shares no page of this flight with another copy, so check that it is from the same recorder
+
+That's only a hint. Two copies from the other drone that share a page get no such line, and a copy
+from the right one may have no page in common with the rest.
 
 ## How sure is it?
 **Proved**
 - The page decoder accepts exactly the pages that keep either format, and have the checksum that
   their first four bytes call for. It reads each record as the format says, and no bytes can crash
   it.
-- If the log doesn't change while it's read, the index that's saved has an entry for every intact
-  page of the flight, at whatever offset, once and in order, and no other. An entry has its page's
-  own sequence numbers, first and last times, closing mark, checksum and digest.
-- Building the index is refused exactly when two of those entries contradict each other.
+- If no copy changes while it's read, the index that's saved has an entry for every page of the
+  flight that's intact in any copy, at whatever offset, once and in order, and no other. An entry
+  has its page's own sequence numbers, first and last times, closing mark, checksum and digest. The
+  same pages give the same entries, in whatever order they're found.
+- On the same condition, the places that a salvage finds are every place where a copy has one of
+  those pages, and no other. Looking up a page among the places gives just its own, in order.
+- Building the index is refused exactly when two of those entries contradict each other, and it
+  picks such a pair, lower record first. The places in the message are only tested.
 - Each sequence number is either in the index or in exactly one gap, unless it comes after the
   flight's closing page. Without that page, the ending is always a gap.
 - A gap's times are those of the records on either side, and a lost beginning starts at 0. If a
   record may have been lost in some period, the gaps that are picked for that period include it.
 - The records file is given one page for each entry, in order, and it's the page that the entry
-  describes. This salvage's index is only written after all of them have been saved durably, and a
-  salvage only succeeds once the index has been too. An index decodes to what was encoded.
+  describes. This salvage's index is only written after all of them and the places have been saved
+  durably, and a salvage only succeeds once the index has been too. An index and places decode to
+  what was encoded.
+- The places that are saved are the ones that were found, unless the store has an index and places
+  that decode for it. Then those are saved again. Places that can't be read are never taken for
+  none.
 - If any old page went into the store, the salvage's report has the words "in the old format". The
   rest of that line, with its count, is only tested.
 - Records are only written if the store had no index or the same one. An index that's damaged or
   can't be read is never taken for none.
-- Whatever the records file holds, a lookup yields only records of the period, from intact pages of
-  the flight that match the index, once each and in order. If the file has the pages that were
-  saved, it yields all of them, unless reading or printing fails. If the file is missing, the lookup
-  fails as it does for damaged records.
-- `find` and `gaps` change no file. A salvage writes files only through the store's save, and only
-  after finding that the log isn't inside the store's folder.
+- Whatever the records file holds, `find`'s lookup yields only records of the period, from intact
+  pages of the flight that match the index, once each and in order. If the file has the pages that
+  were saved, it yields all of them, unless reading or printing fails. If the file is missing, the
+  lookup fails as it does for damaged records.
+- `find`, `trace` and `gaps` change no file. A salvage writes files only through the store's save,
+  and only after finding that no copy is inside the store's folder.
 
 **Where the proofs stop**
 - A torn page is known by its checksum, and has about one chance in 2^64 of passing. The old format
   has the exception above.
-- A flight is known by its number. The recorder never uses one twice. If it did, the two flights
-  could be mixed with no warning.
+- A flight is known by its number. A recorder never uses one twice. If it did, the two flights
+  could be mixed with no warning. Another drone's flight can be mixed in too, as described above.
 - Pages are told apart by a 64-bit digest, so two have about one chance in 2^64 of passing for the
   same one. Neither the checksum nor the digest is a defense against forgery.
 - They follow a page as far as the call of `add_page`, and a record as far as `visit_record`. Those
@@ -81,6 +126,8 @@ Repeats and other flights' pages aren't counted, and `find` and `gaps` don't rep
 - Each page is checked for its checksum, its flight and its entry in the index as it goes into the
   store, and again as it's read back. What's proved about the pages that go in and the records that
   come out rests on this check, which is proved to pass just the pages that match the entry.
+- `trace` checks the places against their checksum, and that they were saved for the store's pages,
+  before it prints any.
 - The runtime refuses any write outside the paths given as `--into` and `--out`.
 
 **Only tested**
@@ -89,11 +136,15 @@ Repeats and other flights' pages aren't counted, and `find` and `gaps` don't rep
   generated mixes of damage. Those have both formats, full pages, pages of 1 to 337 records, empty
   payloads, ties, and the highest times and sequence numbers. The counts of what was left out only
   have examples.
-- That `find` still writes the gaps when the reader of its records has stopped.
+- Which pages `trace` picks and how it prints their places, that no place is listed twice, and the
+  report's lines on each copy. They're compared with a model, on up to four generated copies.
+- That damaged places are noticed, for each bit of a small file and each length that it's cut to.
+- That `find` and `trace` still write the gaps when their reader has stopped.
 - That a new page is refused whichever of its four sectors were lost, with payloads that carry a
   CRC-32, a CRC-64, an XXH64 or no checksum.
-- That a kill, a power cut or a failing disk leaves a whole store or one with no index, and that a
-  rerun then gives the same files, byte for byte. This is simulated at the file operations, and
-  tried with real kills on a log of 200 MB. That test fails unless kills land while the records are
-  being written, between the records and the index, and during a rerun over a finished store.
+- That a kill, a power cut or a failing disk leaves a whole store or one with no index, with all of
+  its places or none, and that a rerun then gives the same files, byte for byte. This is simulated
+  at the file operations, and tried with real kills on a log of 200 MB. That test fails unless kills
+  land while the records are being written, between the records and the index, and during a rerun
+  over a finished store.
 - Two commands at once, a log that changes during a salvage, and links that lead to the log.
