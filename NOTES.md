@@ -1,9 +1,10 @@
 # Notes
 
 ## Open questions about the spec
-- **Should a rerun replace damaged places?** The ticket says that a store keeps the places that it
-  has, and doesn't say how damaged ones are mended. For now they count as lost, and the rerun saves
-  those of its own copies, which may not be the copies that the store was first made from.
+- **Which files may `--report` replace?** The ticket names only an earlier report. A slip such as
+  `salvage --report a.log b.log …` would destroy a copy that the salvage was never told of, against
+  rule 1. So for now a file is only replaced if it's text, which no page and no store's file is. Any
+  text is replaced, even if it isn't a report.
 
 ## Rules that must always hold
 1. No copy of the log is ever modified.
@@ -22,6 +23,9 @@
 8. A salvage that took in any page in the old format says so.
 9. `trace` gives every place where the copies held that very page, and no other. Damaged places are
    never printed.
+10. Whenever the salvage is killed, the `--report` file is as it was or holds the whole report.
+11. A report is only saved for a salvage that finished, and a salvage with `--report` that exits
+    with 0 has saved it.
 
 ## Other rules
 - The recorder never uses a flight number twice, so a flight is known by its number alone.
@@ -35,6 +39,13 @@
   writes nothing.
 - All the copies are open at once, so there can't be more than the system's limit on open files.
 - The report escapes a copy's name as a place does.
+- The report is saved once the store is finished, and before it's printed. If it can't be, the
+  salvage names the file, prints no report and exits with 1, and the store stays finished.
+- The report can't be saved over a copy that was named or a file of the store, by any name or link,
+  over a file that isn't text (it has a byte below 9) or can't be read, or to a pipe or a device.
+- If the report's file is a symbolic link, the file that it leads to is replaced. A link in the
+  store's folder can't lead out of it.
+- If salvages that run at once save to the same file, it ends up with the whole report of one.
 - An interrupted salvage starts over, and until one finishes the store answers no lookups.
 - A flight with no intact page in any copy is a failure and makes no store, since its number may be
   a typo. The message names the flights that the copies do have.
@@ -59,7 +70,8 @@
   places fails it before it prints anything, and doesn't affect `find` or `gaps`.
 - A store from a release before places has none, and so does one whose source.places is missing or
   was written for other pages. A rerun gives such a store the places of the rerun's own copies, and
-  does the same if the places are damaged. If they're there and can't be read, the rerun fails.
+  replaces damaged places in the same way, though they may not be the copies that the store was
+  first made from. If the places are there and can't be read, the rerun fails.
 - A store from a release before digests still works, and knows its pages by their checksums alone
   until the salvage is run again. Such a release calls a newer store's index damaged.
 - A release from before `FLG2` calls a store's new pages damaged.
