@@ -8,6 +8,7 @@ import ./index { Entry }
 import ./page { Flight, Record, Time }
 import ./places { Places }
 import ./printable
+import ./report_file
 import ./salvage { LogCopy }
 import ./sample
 import ./store { Store }
@@ -18,8 +19,8 @@ const reader_stopped_code = 141
 // About how many bytes of a lookup's lines are printed at a time.
 const batch_size = 16 * 1024
 
-// Files are changed in only these two ways, even by a command that's added later.
-claim never uses files except [files.read, salvage.run, sample.write]
+// Files are changed in only these three ways, even by a command that's added later.
+claim never uses files except [files.read, salvage.run, report_file.save, sample.write]
 
 // Salvages one flight's records from a damaged flight log.
 type Command =
@@ -37,8 +38,9 @@ fn are_names_distinct(logs: [cli.File]) -> Bool {
 }
 
 data SalvageOptions {
-  flight: Flight,  // the flight's number
-  into: cli.File,  // the folder for the store
+  flight: Flight,     // the flight's number
+  into: cli.File,     // the folder for the store
+  report: cli.File?,  // also save the report in this file
 }
 
 data Period {
@@ -53,14 +55,19 @@ data SampleOptions {
 }
 
 Command is cli.Cli
-SalvageOptions is cli.Cli { flight as "--flight NUMBER", into as "--into STORE" }
+
+SalvageOptions is cli.Cli {
+  flight as "--flight NUMBER", into as "--into STORE", report as "--report FILE"
+}
+
 Period is cli.Cli { from as "--from MS", to as "--to MS" }
 SampleOptions is cli.Cli { out as "--out LOG" }
 
 // Returns the exit code.
 fn run(command: Command) -> u8 {
-  // Lookups take neither of them, so they change no file.
+  // Lookups take none of them, so they change no file.
   claim if command is not :salvage(_, _) { salvage.run never called }
+  claim if command is not :salvage(_, _) { report_file.save never called }
   claim if command is not :sample(_) { sample.write never called }
 
   // Any other way to print ends the program at a closed pipe, with whatever it had left to say.
@@ -69,7 +76,7 @@ fn run(command: Command) -> u8 {
   match command {
     :salvage(logs, options) => {
       copies = logs.map(log => LogCopy { name: log.text(), path: log.path() })
-      io.write_stdout(salvage.run(copies, options.flight, options.into.path()))
+      salvage_and_report(copies, options.flight, options.into.path(), options.report?.path())
     }
     :find(folder, period) => return look_up(Store.open(folder.path()), period, :records)
     :trace(folder, period) => return look_up(Store.open(folder.path()), period, :places)
@@ -79,6 +86,16 @@ fn run(command: Command) -> u8 {
   }
 
   0
+}
+
+// The report is saved before it's printed, so that a reader who stops early can't lose it.
+fn salvage_and_report(copies: [LogCopy], flight: Flight, store_path: Path, report_path: Path?) {
+  report = salvage.run(copies, flight, store_path)
+  if report_path is some(path) {
+    report_file.save(path, report, copies.map(each => each.path) + store.file_paths(store_path))
+  }
+
+  io.write_stdout(report)
 }
 
 // What a lookup prints.

@@ -3,8 +3,8 @@ import codec
 import io
 import sim
 import server/scenarios {
-  CommandResult, check_all_or_nothing, check_concurrent, main_host, read_file_bytes, run_command,
-  remove_file, start_command, write_file,
+  CommandResult, check_all_or_nothing, check_concurrent, main_host, read_file, read_file_bytes,
+  remove_file, run_command, start_command, write_file,
 }
 import ./flights { Copies, Crash, Plan, Reread, Rereads }
 import ./page { Page }
@@ -792,25 +792,27 @@ test "a salvage finds as many records as a sample says are intact" (seed: Int) w
   })
 }
 
+const sample_report = """
+  flight 7: salvaged 1,376 records from 43 pages
+  left out: 16 pages of flight 6
+  left out: 2 repeated pages
+  left out: 6,821 bytes torn or blank
+  missing: records 128 to 159, between 2540 ms and 3200 ms
+  missing: records 672 to 703, between 13420 ms and 14080 ms
+  missing: records 1120 to 1151, between 22380 ms and 23040 ms
+  missing: records 1280 to 1343, between 25580 ms and 26880 ms
+  ending unconfirmed: any records from 1536 on, from 30700 ms
+
+  """
+
 test "a sample has only new pages, and the damage that its seed always gave" with scenarios {
   with_log([], () => {
     expect run_command("sample --out made")
       == CommandResult { stdout: "flight 7 crashed, and 1,376 of its records are intact\n" }
     expect read_file_bytes("made") is some(made) and not made.contains("FLG1")
 
-    report = """
-      flight 7: salvaged 1,376 records from 43 pages
-      left out: 16 pages of flight 6
-      left out: 2 repeated pages
-      left out: 6,821 bytes torn or blank
-      missing: records 128 to 159, between 2540 ms and 3200 ms
-      missing: records 672 to 703, between 13420 ms and 14080 ms
-      missing: records 1120 to 1151, between 22380 ms and 23040 ms
-      missing: records 1280 to 1343, between 25580 ms and 26880 ms
-      ending unconfirmed: any records from 1536 on, from 30700 ms
-
-      """
-    expect run_command("salvage made --flight 7 --into store") == CommandResult { stdout: report }
+    expect run_command("salvage made --flight 7 --into store")
+      == CommandResult { stdout: sample_report }
   })
 }
 
@@ -935,5 +937,132 @@ test "copies are the same salvage only if they give just the store's pages" with
         == run_command("salvage {names} --flight 7 --into fresh{names.size}")
       expect store_files("store") == finished
     }
+  })
+}
+
+const earlier_report = """
+  flight 7: salvaged 32 records from 1 page
+  ending unconfirmed: any records from 32 on, from 620 ms
+
+  """
+
+fn not_saved(name: Str, reason: Str) -> CommandResult {
+  failure("\"{name}\": the report can't be saved there: {reason}")
+}
+
+test "the report of two samples replaces an earlier one, if the salvage finishes" with scenarios {
+  with_log([], () => {
+    write_file("report.txt", earlier_report)
+    expect run_command("sample --out a.log").exit_code == 0
+    expect run_command("sample --out b.log --seed 4").exit_code == 0
+    report = """
+      flight 7: salvaged 1,504 records from 47 pages
+      copy a.log: 43 pages, 4 in no other copy
+      copy b.log: 43 pages, 4 in no other copy
+      left out: 35 pages of flight 6
+      left out: 41 repeated pages
+      left out: 10,786 bytes torn or blank
+      missing: records 128 to 159, between 2540 ms and 3200 ms
+      ending unconfirmed: any records from 1536 on, from 30700 ms
+
+      """
+    expect run_command("salvage a.log b.log --flight 7 --into s --report report.txt")
+      == CommandResult { stdout: report }
+    expect read_file("report.txt") == report
+
+    expect run_command("salvage a.log --flight 9 --into u --report report.txt")
+      == failure("the log has no intact page of that flight, only of [6, 7]")
+    expect run_command("salvage a.log --flight 7 --into s --report report.txt")
+      == failure("the store holds a different salvage, of flight 7, so choose a new folder")
+    expect read_file("report.txt") == report
+
+    expect run_command("salvage a.log b.log --flight 7 --into s --report nowhere/report.txt")
+      == not_saved("nowhere/report.txt", "no such file or folder")
+    expect not main_host().run_function(() => io.exists("nowhere"))
+  })
+}
+
+test "the report may go in the store's new folder, and changes nothing else there" with scenarios {
+  with_log([], () => {
+    expect run_command("sample --out a.log").exit_code == 0
+    plain = run_command("salvage a.log --flight 7 --into plain")
+    expect plain == CommandResult { stdout: sample_report }
+    write_file("plain/report.txt", sample_report)
+
+    for _ in 0..2 {
+      expect run_command("salvage a.log --flight 7 --into t --report t/report.txt") == plain
+      expect run_command("sample --out t/report.txt").stderr.contains("exists")
+      expect store_files("t") == store_files("plain")
+    }
+  })
+}
+
+test "a reader that stops doesn't cut the saved report short" with scenarios {
+  with_log(damaged_log(), () => {
+    expect run_unread("{salvage_7} --report report") == run_unread(salvage_7)
+    expect read_file("report") == run_command(salvage_7).stdout
+  })
+}
+
+test "a report replaces any text, however long, and an empty file" with scenarios {
+  with_log(damaged_log(), () => {
+    write_file(
+      "report",
+      each("", "Für die Akten:\r\n\t{earlier_report}", earlier_report.repeat(2000)),
+    )
+    salvaged = run_command("{salvage_7} --report report")
+    expect salvaged == run_command(salvage_7) and read_file("report") == salvaged.stdout
+  })
+}
+
+// store/../log leads nowhere until the store's folder is made.
+test "a report never replaces a copy or a file of the store, by any name" with scenarios {
+  name = each(
+    "log",
+    "./log",
+    "store/../log",
+    "blank",
+    "store/../blank",
+    "store/records.pages",
+    "store/time.index",
+    "store/source.places",
+    "./store/../store/time.index",
+  )
+
+  with_log(damaged_log(), () => {
+    write_file("blank", "")
+    expect run_command("salvage log blank --flight 7 --into reference").exit_code == 0
+    expect run_command("salvage log blank --flight 7 --into store --report {name}")
+      == not_saved(name, "it's a copy of the log or a file of the store")
+    expect read_file_bytes("log") == damaged_log() and read_file("blank") == ""
+    expect store_files("store") == store_files("reference")
+  })
+}
+
+test "a report never replaces a copy that wasn't named, or another store's file" with scenarios {
+  name = each("b", "torn", "late", "other/records.pages", "other/time.index", "other/source.places")
+  with_copies(recorded(7, 0), recorded(7, 1), () => {
+    write_file("torn", recorded(7, 2)[..1000])
+    write_file("late", concat([earlier_report.repeat(2000), recorded(7, 2)]))
+    expect run_command("salvage b --flight 7 --into other").exit_code == 0
+    before = read_file_bytes(name)
+
+    expect run_command("salvage --report {name} a --flight 7 --into store")
+      == not_saved(name, "it isn't text, so it may be a log or a store's file")
+    expect read_file_bytes(name) == before
+  })
+}
+
+test "a report that can't be saved is named, and isn't printed" with scenarios {
+  (name, reason) = each(
+    ("store", "it's a folder"),
+    ("store/papers/report", "no such file or folder"),
+    ("log/report", "it isn't a folder"),
+  )
+
+  with_log(damaged_log(), () => {
+    expect run_command("{salvage_7} --report {name}") == not_saved(name, reason)
+    expect run_command("gaps store") == CommandResult { stdout: damaged_gaps }
+    expect store_files("store").size == 3
   })
 }

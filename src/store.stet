@@ -16,6 +16,10 @@ const records_name = "records.pages"
 const index_name = "time.index"
 const places_name = "source.places"
 
+pub fn file_paths(folder: Path) -> List<Path> {
+  ["{folder}/{records_name}", "{folder}/{index_name}", "{folder}/{places_name}"]
+}
+
 pub type StoreError =
   | unfinished
   | damaged_index

@@ -103,6 +103,30 @@ expect_exit 1 "$PROGRAM" salvage outer.log --flight 7 --into inner
 expect_text err "inside the store's folder"
 cmp inner/records.pages original
 
+# The report is saved as it's printed, in the store's new folder or through a link.
+ln -s linked.txt link.txt
+for name in report.txt filed/report.txt link.txt; do
+  rm -rf filed
+  expect_exit 0 "$PROGRAM" salvage crash.log --flight 7 --into filed --report "$name"
+  cmp out "$name"
+done
+cmp out linked.txt
+
+# No link leads the report to the log or to the store's files, even before those exist. It makes no
+# folder, and isn't written to anything but a file.
+ln crash.log twin
+ln -s filed/time.index index_alias
+mkfifo fifo
+for name in alias twin index_alias nowhere/report.txt fifo /dev/null /dev/stdout; do
+  rm -rf filed
+  expect_exit 1 "$PROGRAM" salvage crash.log --flight 7 --into filed --report "$name"
+  expect_text err "$name"
+  test ! -s out
+  cmp crash.log original
+  diff -r flight7 filed
+done
+test ! -e nowhere
+
 # The slowest kind of log, where a page seems to begin every four bytes.
 for magic in FLG1 FLG2; do
   yes "$magic" | tr -d '\n' | head -c 4000000 | cat - original > noisy.log
