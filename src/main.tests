@@ -1066,3 +1066,46 @@ test "a report that can't be saved is named, and isn't printed" with scenarios {
     expect store_files("store").size == 3
   })
 }
+
+test "whatever fails, the report's file is as it was or whole, and a rerun saves it"
+    with scenarios {
+  (name, before) = each(("store/report", none), ("report", some(earlier_report)))
+  with_log(recorded(7, 1), () => {
+    whole = run_command("salvage log --flight 7 --into reference").stdout
+    if before is some(text) { write_file(name, text) }
+
+    interrupted = simulate(() => run_command("{salvage_7} --report {name}"))
+    if interrupted.exit_code == 0 { expect interrupted.stdout == whole }
+    if read_file(name) == whole {
+      expect run_command("trace store") == run_command("trace reference")
+    } else {
+      expect read_file(name) == before and interrupted.exit_code != 0 and interrupted.stdout == ""
+    }
+
+    // The rerun also clears away any draft of the report.
+    expect run_command("{salvage_7} --report {name}") == CommandResult { stdout: whole }
+    expect read_file(name) == whole
+    if name == "store/report" { write_file("reference/report", whole) }
+    expect store_files("store") == store_files("reference")
+  })
+}
+
+test "two salvages at once leave the whole report of one that finished" with scenarios {
+  (folder, operation) = (each("store", "other"), each(1..=100))
+  with_log(recorded(7, 0) + recorded(6, 1), () => {
+    (first, second) = sim.pause_at_file_operation(
+      operation,
+      1m,
+      () => run_command("{salvage_7} --report report"),
+      _ => run_command("salvage log --flight 6 --into {folder} --report report"),
+    )
+
+    if operation == 100 { expect second is none }  // So no operation was left out.
+
+    // One store can't hold both flights.
+    results: List<CommandResult> = if second is some(other) { [first, other] } else { [first] }
+    finished = results.filter(ended => ended.exit_code == 0)
+    expect finished.size == if folder == "store" { 1 } else { results.size }
+    expect finished.any(ended => read_file("report") == ended.stdout)
+  })
+}
