@@ -22,6 +22,9 @@ const batch_size = 16 * 1024
 // Files are changed in only these three ways, even by a command that's added later.
 claim never uses files except [files.read, salvage.run, report_file.save, sample.write]
 
+// A report is only saved for a salvage that finished, and it's that salvage's own.
+claim before report_file.save(_, report, _) { salvage.run returned report }
+
 // Salvages one flight's records from a damaged flight log.
 type Command =
   | salvage(logs: Logs, SalvageOptions)  // copy a flight's intact records into a new store
@@ -90,6 +93,24 @@ fn run(command: Command) -> u8 {
 
 // The report is saved before it's printed, so that a reader who stops early can't lose it.
 fn salvage_and_report(copies: [LogCopy], flight: Flight, store_path: Path, report_path: Path?) {
+  claim if report_path is none { report_file.save never called }
+  claim if succeeds and report_path is some(path) { report_file.save(path) returned _ }
+
+  // What's printed is what was saved.
+  claim before io.write_stdout(printed) {
+    if report_path is some(path) {
+      any report_file.save(saved_at, report, _) returned _ {
+        saved_at == path and report.bytes == printed
+      }
+    }
+  }
+
+  // The report replaces no copy, and none of the store's files.
+  claim before report_file.save(_, _, spared) {
+    (every each in copies { spared.has(each.path) })
+      and every file in store.file_paths(store_path) { spared.has(file) }
+  }
+
   report = salvage.run(copies, flight, store_path)
   if report_path is some(path) {
     report_file.save(path, report, copies.map(each => each.path) + store.file_paths(store_path))

@@ -1,6 +1,8 @@
 // Saves a salvage's report in the file that the technician names.
-import file_details
 import io
+import system
+import ./page
+import ./source
 
 // A report has no byte below this, and nor does other text. Every page has one, as its closing
 // mark, and a store's index and places have one in their first few bytes.
@@ -24,6 +26,23 @@ NotSaved is Shown {
 // Replaces the file whole or not at all, unless it's one of `spared`. Those must exist by now, and
 // so must their folders, since a path such as store/../a.log leads nowhere until then.
 pub fn save(path: Path, report: Str, spared: [Path]) {
+  // It writes nothing but that file, and only succeeds once that's safely on the disk.
+  claim never uses files except [files.read, io.save_with]
+  claim io.save_with.calls.size <= 1
+  claim if succeeds { io.save_with(path, durable: true) returned _ }
+  claim before io.save_with(_, _, _) {
+    every other in spared { io.is_same_file(path, other) returned false }
+  }
+
+  // No page of any flight is ever lost to a report, whoever's file it's in.
+  claim before io.save_with(target, _, _) {
+    target == path and every contents: List<u8> {
+      if not is_missing(path) and io.holds(path.display(), contents) {
+        every offset in 0..contents.size { not page.is_intact(source.window(contents, offset)) }
+      }
+    }
+  }
+
   {
     for other in spared {
       if io.is_same_file(path, other) { fail Obstacle.is_input_or_store }
@@ -47,15 +66,30 @@ pub fn save(path: Path, report: Str, spared: [Path]) {
 
 // Fails for a pipe or a device, which can't be replaced whole.
 fn has_binary_data(path: Path) -> Bool {
-  file = file_details.open_regular_file(path) catch io.Error { reason: :missing, .. } {
-    return false
+  claim never uses files except [files.read]
+  claim every contents: List<u8> {
+    if succeeds and not is_missing(path) and io.holds(path.display(), contents) {
+      result == any byte in contents { byte < 9 }
+    }
   }
 
-  var input = file.reader()
+  found = io.stat(path) else return false
+  if found.kind is not :file | :folder { fail io.error(path, :not_file) }
+
+  var input = io.reader(path)
   while input.fill(1) > 0 {
+    invariant input.name == path.display() and input.end == system.no_limit
+    invariant every contents: List<u8> {
+      if io.holds(path.display(), contents) {
+        input.position() <= contents.size and every at in 0..input.position() { contents[at] >= 9 }
+      }
+    }
+
     if input.buffered().any(byte => byte < lowest_text_byte) { return true }
     input.skip(input.buffered().size)
   }
 
   false
 }
+
+spec fn is_missing(path: Path) -> Bool { io.stat(path) returned none }

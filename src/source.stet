@@ -16,7 +16,7 @@ pub data Survey {
 }
 
 // The page's worth of bytes at an offset, if there are that many.
-spec fn window(contents: [u8], offset: Int) -> [u8] {
+pub spec fn window(contents: [u8], offset: Int) -> [u8] {
   contents.slice(offset, offset + 2048) else []
 }
 
