@@ -84,7 +84,7 @@ pub Index is Bytes { is_saved = true }
 // with the same one and was found first.
 pub data Contradiction { earlier: Entry, later: Entry }
 
-spec fn contradict(a: Entry, b: Entry) -> Bool {
+pub spec fn contradict(a: Entry, b: Entry) -> Bool {
   a != b and not may_follow(a, b) and not may_follow(b, a)
 }
 

@@ -40,6 +40,20 @@ pub fn run(copies: [LogCopy], flight: Flight, store_path: Path) -> Text {
 
   claim before store.save(_, saved, _, _) { saved.flight == flight }
 
+  // The index is built only from pages that are really in a copy. So a flight is only refused as a
+  // contradiction if the copies have two pages that do contradict each other.
+  claim before Index.of(_, entries) {
+    every entry in entries { is_in_a_copy(entry, copies, flight) }
+  }
+
+  claim if fails SalvageError.contradiction(_, _) {
+    any Index.of(_, _) failed pair {
+      is_in_a_copy(pair.earlier, copies, flight)
+        and is_in_a_copy(pair.later, copies, flight)
+        and index.contradict(pair.earlier, pair.later)
+    }
+  }
+
   // The store is given every intact page of the flight that a copy holds, with all of its places,
   // and no other page or place.
   claim store.save.calls.size <= 1
@@ -78,7 +92,11 @@ pub fn run(copies: [LogCopy], flight: Flight, store_path: Path) -> Text {
   }
 
   places = Places.new(copies.map(each => system.raw_name_bytes(each.name)), found.places)
+  prove every entry in found.entries { is_in_a_copy(entry, copies, flight) }
   salvaged = Index.of(flight, found.entries) catch pair {
+    prove is_in_a_copy(pair.earlier, copies, flight)
+    prove is_in_a_copy(pair.later, copies, flight)
+    prove index.contradict(pair.earlier, pair.later)
     fail SalvageError.contradiction(
       with_first_place(pair.earlier, found, places),
       with_first_place(pair.later, found, places),
@@ -93,11 +111,17 @@ pub fn run(copies: [LogCopy], flight: Flight, store_path: Path) -> Text {
   report(found, salvaged, places, old_pages)
 }
 
+spec fn is_in_a_copy(entry: Entry, copies: [LogCopy], flight: Flight) -> Bool {
+  any each in copies { source.is_in_copy(entry, each.path.display(), flight) }
+}
+
 fn with_first_place(entry: Entry, found: Survey, places: Places) -> Text {
   "{entry.first_sequence} ({places.describe(found.first_place(entry))})"
 }
 
 fn report(found: Survey, salvaged: Index, places: Places, old_pages: Int) -> Text {
+  claim if old_pages > 0 { result.contains(" in the old format") }
+
   records = salvaged.record_count().with_noun("record", "records")
   var text = "flight {salvaged.flight}: salvaged {records} from {pages(salvaged.entries.size)}\n"
   if places.names.size > 1 { text += copy_lines(places) }

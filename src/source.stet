@@ -57,7 +57,20 @@ pub spec fn invents_no_place(
   }
 }
 
-// Whether each entry has a place, and so came from a copy.
+// Whether the entry is that of an intact page of the flight in a copy. Having a place isn't enough,
+// since a place names only a page's first record.
+spec fn has_page(contents: [u8], entry: Entry, flight: Flight) -> Bool {
+  any offset in 0..contents.size { entry.identifies(window(contents, offset), flight) }
+}
+
+// The same for the copy with this name, unless it changed while it was read.
+pub spec fn is_in_copy(entry: Entry, name: Str, flight: Flight) -> Bool {
+  every contents: List<u8> {
+    not io.holds(name, contents) or has_page(contents, entry, flight)
+  }
+}
+
+// Whether each entry has a place.
 pub spec fn are_placed(entries: [Entry], places: [Place]) -> Bool {
   every entry in entries {
     any place in places { place.first_sequence == entry.first_sequence }
@@ -102,6 +115,12 @@ pub fn survey_all(logs: [io.File], flight: Flight) -> Survey {
   claim never uses files except [files.read]
 
   // It finds the flight's intact pages, in whatever copy, and nothing else.
+  claim if succeeds {
+    every entry in result.entries {
+      any log in logs { is_in_copy(entry, log.name, flight) }
+    }
+  }
+
   claim if succeeds { are_placed(result.entries, result.places) }
   claim if succeeds {
     every place in result.places { place.copy_number < logs.size }
@@ -117,6 +136,10 @@ pub fn survey_all(logs: [io.File], flight: Flight) -> Survey {
 
   var found = Survey {}
   for number, log in logs {
+    invariant every entry in found.entries {
+      any done in 0..number { is_in_copy(entry, logs[done].name, flight) }
+    }
+
     invariant every place in found.places { place.copy_number < number }
     invariant every contents: List<u8> {
       every done in 0..number {
@@ -150,6 +173,10 @@ fn survey(
   claim never uses files except [files.read]
 
   // It finds the flight's intact pages, at whatever offset, and nothing else.
+  claim if succeeds {
+    every entry in result.entries { is_in_copy(entry, log.name, flight) }
+  }
+
   claim if succeeds { are_placed(result.entries, result.places) }
   claim if succeeds {
     every place in result.places { place.copy_number == copy_number }
@@ -170,6 +197,7 @@ fn survey(
         start <= contents.size
           and misses_no_page(found.entries, found.places, copy_number, contents, flight, start)
           and invents_no_place(found.entries, found.places, copy_number, contents, flight)
+          and every entry in found.entries { has_page(contents, entry, flight) }
       }
     }
 
@@ -207,6 +235,13 @@ fn Survey.scan(
     if appears_at(contents, chunk, start)
         and invents_no_place(old @entries, old @places, copy_number, contents, flight) {
       invents_no_place(@entries, @places, copy_number, contents, flight)
+    }
+  }
+
+  claim every contents: List<u8> {
+    if appears_at(contents, chunk, start)
+        and every entry in old @entries { has_page(contents, entry, flight) } {
+      every entry in @entries { has_page(contents, entry, flight) }
     }
   }
 
