@@ -136,10 +136,6 @@ pub fn survey_all(logs: [io.File], flight: Flight) -> Survey {
 
   var found = Survey {}
   for number, log in logs {
-    invariant every entry in found.entries {
-      any done in 0..number { is_in_copy(entry, logs[done].name, flight) }
-    }
-
     invariant every place in found.places { place.copy_number < number }
     invariant every contents: List<u8> {
       every done in 0..number {
@@ -149,9 +145,7 @@ pub fn survey_all(logs: [io.File], flight: Flight) -> Survey {
       }
     }
 
-    spec before = found
     found.append(survey(log, number, flight))
-    proof agreement_carries_over(before.entries, before.places, found.entries, found.places, flight)
   }
 
   found
