@@ -76,6 +76,21 @@ pages of the flight, each one that shares none of them gets a line just before t
 That's only a hint. Two copies from the other drone that share a page get no such line, and a copy
 from the right one may have no page in common with the rest.
 
+## Saving the report
+`--report FILE` also saves the salvage's report, byte for byte as it's printed:
+
+    ./flightlog salvage a.log b.log --flight 7 --into both --report report.txt
+
+It's saved once the store is finished, and before it's printed, so `| head` doesn't cut it short.
+FILE may be in the store's folder, even a new one, but no other folder is made for it. A salvage
+that's refused, or fails before then, leaves FILE as it was. One that's killed leaves it as it was
+or with the whole report.
+
+An earlier report is replaced, and so is any other text. A copy that you named and the store's own
+files never are. Nor is a file that isn't text, since it may be another copy or part of another
+store. If the report can't be saved, the salvage names FILE, prints no report and exits with 1. The
+store is finished by then, so just run it again with another FILE.
+
 ## How sure is it?
 **Proved**
 - The page decoder accepts exactly the pages that keep either format, and have the checksum that
@@ -87,7 +102,9 @@ from the right one may have no page in common with the rest.
   same pages give the same entries, in whatever order they're found.
 - On the same condition, the places that a salvage finds are every place where a copy has one of
   those pages, and no other. Looking up a page among the places gives just its own, in order.
-- Building the index is refused exactly when two of those entries contradict each other, and it
+- On the same condition, every page that the search finds is really in one of the copies, however
+  many there are. So a flight is never refused as a contradiction over a page that no copy has.
+- Building the index is refused exactly when two of those pages contradict each other, and it
   picks such a pair, lower record first. The places in the message are only tested.
 - Each sequence number is either in the index or in exactly one gap, unless it comes after the
   flight's closing page. Without that page, the ending is always a gap.
@@ -108,8 +125,15 @@ from the right one may have no page in common with the rest.
   pages of the flight that match the index, once each and in order. If the file has the pages that
   were saved, it yields all of them, unless reading or printing fails. If the file is missing, the
   lookup fails as it does for damaged records.
-- `find`, `trace` and `gaps` change no file. A salvage writes files only through the store's save,
-  and only after finding that no copy is inside the store's folder.
+- A report is only saved after its salvage has finished. A salvage that's given a FILE only prints
+  its report, or succeeds, once FILE has been saved durably, and prints the text that it gave to be
+  saved. That FILE then has those very bytes is only tested.
+- The report is only saved after finding that FILE isn't a copy that was named, or one of the paths
+  that the store lists as its files. Unless FILE changes meanwhile, a report never replaces a file
+  that has an intact page of any flight. That other stores' indexes and places are spared is only
+  tested.
+- `find`, `trace` and `gaps` change no file. A salvage writes files only through the store's save
+  and the report's, and only after finding that no copy is inside the store's folder.
 
 **Where the proofs stop**
 - A torn page is known by its checksum, and has about one chance in 2^64 of passing. The old format
@@ -128,7 +152,7 @@ from the right one may have no page in common with the rest.
   come out rests on this check, which is proved to pass just the pages that match the entry.
 - `trace` checks the places against their checksum, and that they were saved for the store's pages,
   before it prints any.
-- The runtime refuses any write outside the paths given as `--into` and `--out`.
+- The runtime refuses any write outside the paths given as `--into`, `--report` and `--out`.
 
 **Only tested**
 - That a salvage of a good log succeeds, that the commands pass on their options and open the folder
@@ -147,4 +171,7 @@ from the right one may have no page in common with the rest.
   at the file operations, and tried with real kills on a log of 200 MB. That test fails unless kills
   land while the records are being written, between the records and the index, and during a rerun
   over a finished store.
-- Two commands at once, a log that changes during a salvage, and links that lead to the log.
+- That a kill, a power cut or a failing disk leaves the report's FILE as it was or whole. This is
+  simulated at the file operations.
+- Two commands at once, a log that changes during a salvage, and links that lead to the log or to
+  the store's files.
