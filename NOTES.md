@@ -2,9 +2,9 @@
 
 ## Open questions about the spec
 - **Which files may `--report` replace?** The ticket names only an earlier report. A slip such as
-  `salvage --report a.log b.log …` would destroy a copy that the salvage was never told of, against
-  rule 1. So for now a file is only replaced if it's text, which no page and no store's file is. Any
-  text is replaced, even if it isn't a report.
+  `salvage --report a.log b.log ...` would destroy a copy that the salvage was never told of,
+  against rule 1. So for now a file is only replaced if it's text, which no page and no store's file
+  is. Any text is replaced, even if it isn't a report.
 
 ## Rules that must always hold
 1. No copy of the log is ever modified.
