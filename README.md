@@ -93,58 +93,63 @@ store is finished by then, so just run it again with another FILE.
 
 ## How sure is it?
 **Proved**
-- The page decoder accepts exactly the pages that keep either format, and have the checksum that
-  their first four bytes call for. It reads each record as the format says, and no bytes can crash
-  it.
-- If no copy changes while it's read, the index that's saved has an entry for every page of the
-  flight that's intact in any copy, at whatever offset, once and in order, and no other. An entry
-  has its page's own sequence numbers, first and last times, closing mark, checksum and digest. The
-  same pages give the same entries, in whatever order they're found.
-- On the same condition, the places that a salvage finds are every place where a copy has one of
-  those pages, and no other. Looking up a page among the places gives just its own, in order.
-- On the same condition, every page that the search finds is really in one of the copies, however
-  many there are. So a flight is never refused as a contradiction over a page that no copy has.
-- Building the index is refused exactly when two of those pages contradict each other, and it
-  picks such a pair, lower record first. The places in the message are only tested.
+
+Finding the pages, provided that no copy changes while it's read:
+- A page is accepted exactly when it keeps either format and has that format's checksum. Its records
+  are read as the format says, and no bytes can crash the reading of a page.
+- The saved index lists every page of the flight that's intact in any copy, at whatever offset, once
+  and in order, and no other. It describes each page correctly, and doesn't depend on the order in
+  which they were found.
+- A salvage finds every place where a copy has one of those pages, and no other. Looking up a page's
+  places gives just its own, in order.
+- A flight is never salvaged if two of its pages contradict each other. It's only refused for that
+  reason if both pages are really in the copies, however many copies there are.
+
+The gaps:
 - Each sequence number is either in the index or in exactly one gap, unless it comes after the
   flight's closing page. Without that page, the ending is always a gap.
 - A gap's times are those of the records on either side, and a lost beginning starts at 0. If a
-  record may have been lost in some period, the gaps that are picked for that period include it.
-- The records file is given one page for each entry, in order, and it's the page that the entry
-  describes. This salvage's index is only written after all of them and the places have been saved
-  durably, and a salvage only succeeds once the index has been too. An index and places decode to
-  what was encoded.
-- The places that are saved are the ones that were found, unless the store has an index and places
-  that decode for it. Then those are saved again. Places that can't be read are never taken for
-  none.
-- If any old page went into the store, the salvage's report has the words "in the old format". The
-  rest of that line, with its count, is only tested.
-- Records are only written if the store had no index or the same one. An index that's damaged or
-  can't be read is never taken for none.
-- Whatever the records file holds, `find`'s lookup yields only records of the period, from intact
-  pages of the flight that match the index, once each and in order. If the file has the pages that
-  were saved, it yields all of them, unless reading or printing fails. If the file is missing, the
-  lookup fails as it does for damaged records.
-- A report is only saved after its salvage has finished. A salvage that's given a FILE only prints
-  its report, or succeeds, once FILE has been saved durably, and prints the text that it gave to be
-  saved. That FILE then has those very bytes is only tested.
-- The report is only saved after finding that FILE isn't a copy that was named, or one of the paths
-  that the store lists as its files. Unless FILE changes meanwhile, a report never replaces a file
-  that has an intact page of any flight. That other stores' indexes and places are spared is only
-  tested.
-- `find`, `trace` and `gaps` change no file. A salvage writes files only through the store's save
-  and the report's, and only after finding that no copy is inside the store's folder.
+  record may have been lost in some period, it's in one of that period's gaps.
+
+The store:
+- The store is given just the pages that its index lists, in order. The index is only written once
+  they and the places are safely on the disk, and a salvage only succeeds once the index is too. An
+  undamaged index and places read back as they were written.
+- A finished store keeps its own places if they're intact. Any other store gets the ones that were
+  found. Places that can't be read are never taken for missing.
+- Records are only written if the store has no index, or one for the same pages. An index that's
+  damaged or can't be read is never taken for missing.
+- However the store's records are damaged, a lookup gives only records of the period, from intact
+  pages of the flight that match the index, once each and in order. If they're undamaged, it gives
+  all of the period's, unless reading or printing fails. A missing records file counts as damaged.
+- `find`, `trace` and `gaps` change no file. A salvage only writes to save the store and the report,
+  and only after finding that no copy is inside the store's folder.
+
+The report:
+- If any old page went into the store, the report has the words "in the old format".
+- A report is only saved after its salvage has finished. With `--report`, a salvage only prints its
+  report, or succeeds, once FILE is safely on the disk. That FILE then holds the whole report is
+  only tested.
+- A report never replaces a copy that you named, or any file that has an intact page of any flight,
+  unless FILE changes between being checked and being saved. That it never replaces an index or
+  places, this store's or another's, is only tested.
 
 **Where the proofs stop**
+- They don't cover reading your options or printing the answers. So it's only tested that a salvage
+  acts on `--report`, that `find` and `trace` print the records, places and gaps of the period that
+  you asked for, and that a refusal names the right two pages.
+- They don't say that a good log is salvaged. That it isn't refused by mistake is only tested.
 - A torn page is known by its checksum, and has about one chance in 2^64 of passing. The old format
   has the exception above.
 - A flight is known by its number. A recorder never uses one twice. If it did, the two flights
   could be mixed with no warning. Another drone's flight can be mixed in too, as described above.
 - Pages are told apart by a 64-bit digest, so two have about one chance in 2^64 of passing for the
   same one. Neither the checksum nor the digest is a defense against forgery.
-- They follow a page as far as the call of `add_page`, and a record as far as `visit_record`. Those
-  one-line functions, and that nothing goes around them, are only tested.
-- They trust Stet's library to save a file whole or not at all, and say nothing else of a crash.
+- The last step, which writes a checked page to the store or hands on a record to be printed, is
+  only tested. So is the rule that nothing else gets written or handed on there.
+- They trust Stet's library to save a file whole or not at all, and say nothing else of a crash. On
+  a disk with no journal, such as a FAT or exFAT card, a power cut can lose both the old file and
+  the new one.
 
 **Checked on every run**
 - Each page is checked for its checksum, its flight and its entry in the index as it goes into the
@@ -155,11 +160,10 @@ store is finished by then, so just run it again with another FILE.
 - The runtime refuses any write outside the paths given as `--into`, `--report` and `--out`.
 
 **Only tested**
-- That a salvage of a good log succeeds, that the commands pass on their options and open the folder
-  that you name, and all that's printed. The records, gaps and warning are compared with models, on
-  generated mixes of damage. Those have both formats, full pages, pages of 1 to 337 records, empty
-  payloads, ties, and the highest times and sequence numbers. The counts of what was left out only
-  have examples.
+- That the commands open the folder that you name, and all that's printed. The records, gaps and
+  warning are compared with models, on generated mixes of damage. Those have both formats, full
+  pages, pages of 1 to 337 records, empty payloads, ties, and the highest times and sequence
+  numbers. The counts of what was left out only have examples.
 - Which pages `trace` picks and how it prints their places, that no place is listed twice, and the
   report's lines on each copy. They're compared with a model, on up to four generated copies.
 - That damaged places are noticed, for each bit of a small file and each length that it's cut to.
