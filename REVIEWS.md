@@ -36,3 +36,39 @@ README.md or NOTES.md allows each of these, but each could hurt a user. All were
 6. **One file named twice looks like two copies that agree.** With `a.log ./a.log`, each has "43
    pages, 0 in no other copy", and neither can get the warning of another recorder. Should that be
    refused, as the same name twice is?
+
+## 2027-01-06, at 8d2526b
+**No bug found on input that a real user would have.** Case 10 below does break rule 1 of NOTES.md,
+but only for a contrived name. Tried on the built program, where the review above didn't look:
+- Stores made by builds of three earlier releases (0faf5da, 5bc54e7 and ab99d6f). Each answered, and
+  a rerun gave the same files as a new store, also after 105 real kills during such reruns.
+- All 27 mixes of three stores' files, and a bit flipped in each of a store's 6,291 bytes. No wrong
+  record or place was printed, and a rerun mended each mix.
+- `find` and `trace` for every period of 142 small flights with tied times and lost pages. All
+  12,922 periods matched a model, with their gaps.
+- The largest sample, 12 GB with 132 million records: `salvage` took 28 s and 600 MB, and `find`
+  printed them all in 34 s. Also 100 MB of payloads like `FLG1=0 FLG2=1` (2 s), and 5,000 flights.
+- Repeated and reordered options, odd numbers, names that differ only in a byte that isn't UTF-8,
+  paths of 3,000 bytes, and a copy given as /dev/fd/5.
+- Closed, full and non-blocking output, a limit on a file's size, a disk that refuses locks or syncs,
+  and a store that's rerun and then replaced during a `find`. Each worked, or exited with 1.
+
+### For the owner to decide
+These follow on from the six above. All were seen. Most likely to hurt first:
+
+7. **One failed read stops the whole salvage.** With an I/O error on the fourth read of an 8 MB
+   copy, and a good copy named too, it says only "the system reported an error", with the copy's
+   name and no offset. NOTES.md allows it, but a card with a bad sector then can't be salvaged
+   directly. Should the unreadable part be left out and reported, as a torn page is?
+8. **A store that has lost its index is overwritten with no warning.** Salvage flight 7, delete
+   time.index, and salvage flight 6 into that folder. It exits with 0, and flight 7's records.pages
+   is gone, though it was whole and could have been salvaged again. NOTES.md allows it. Should
+   another flight's pages there be refused?
+9. **`gaps` doesn't notice lost records.** Salvage a whole flight and delete records.pages. `gaps`
+   still says "no gaps" and exits with 0, since it reads only the index. Someone who checks a store
+   that way might then discard the card. Should it fail, as `find` does?
+10. **A copy with the name of the report's hidden file is deleted.** Name a copy
+    `.r.txt.0a93ef64a38202b3.saving~`, which is where `--report r.txt` first writes, and salvage it
+    with that option. It exits with 0, and the copy is gone. Nobody would choose that name by
+    accident, but README.md calls it proved that a report never replaces a named copy. Should such
+    a name be refused, or the exception stated?
