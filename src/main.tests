@@ -1109,3 +1109,29 @@ test "two salvages at once leave the whole report of one that finished" with sce
     expect finished.any(ended => read_file("report") == ended.stdout)
   })
 }
+
+fn climb_page() -> List<u8> { page_of(7, 0, [(0, "takeoff"), (20, "climb 425")]) }
+
+fn landing_page() -> List<u8> {
+  page_of(7, 2, [(40, "descend"), (60, "landed 175")], is_last: true)
+}
+
+const not_a_report = "it's neither empty nor a report of this flight"
+
+test "a report doesn't replace notes, an erased card or another flight's report" with scenarios {
+  before = each<List<u8>>(
+    "flight 7: the left rear propeller was found cracked\n".bytes,
+    List.filled(8192, u8(0xff)),
+    "flight 70: salvaged 4 records from 2 pages\nno gaps\n".bytes,
+    "flight 6: salvaged 4 records from 2 pages\nno gaps\n".bytes,
+    "Für die Akten:\r\n\t{earlier_report}".bytes,
+    "flight 7: salvaged".bytes,
+    "\n".bytes,
+  )
+
+  with_log(climb_page() + landing_page(), () => {
+    write_file("notes.txt", before)
+    expect run_command("{salvage_7} --report notes.txt") == not_saved("notes.txt", not_a_report)
+    expect read_file_bytes("notes.txt") == before
+  })
+}
