@@ -23,7 +23,7 @@ const batch_size = 16 * 1024
 claim never uses files except [files.read, salvage.run, report_file.save, sample.write]
 
 // A report is only saved for a salvage that finished, and it's that salvage's own.
-claim before report_file.save(_, report, _) { salvage.run returned report }
+claim before report_file.save(_, report, flight, _) { salvage.run(flight: flight) returned report }
 
 // Salvages one flight's records from a damaged flight log.
 type Command =
@@ -99,21 +99,22 @@ fn salvage_and_report(copies: [LogCopy], flight: Flight, store_path: Path, repor
   // What's printed is what was saved.
   claim before io.write_stdout(printed) {
     if report_path is some(path) {
-      any report_file.save(saved_at, report, _) returned _ {
+      any report_file.save(saved_at, report, _, _) returned _ {
         saved_at == path and report.bytes == printed
       }
     }
   }
 
   // The report replaces no copy, and none of the store's files.
-  claim before report_file.save(_, _, spared) {
+  claim before report_file.save(_, _, _, spared) {
     (every each in copies { spared.has(each.path) })
       and every file in store.file_paths(store_path) { spared.has(file) }
   }
 
   report = salvage.run(copies, flight, store_path)
   if report_path is some(path) {
-    report_file.save(path, report, copies.map(each => each.path) + store.file_paths(store_path))
+    spared = copies.map(each => each.path) + store.file_paths(store_path)
+    report_file.save(path, report, flight, spared)
   }
 
   io.write_stdout(report)

@@ -1091,21 +1091,23 @@ test "whatever fails, the report's file is as it was or whole, and a rerun saves
 }
 
 test "two salvages at once leave the whole report of one that finished" with scenarios {
-  (folder, operation) = (each("store", "other"), each(1..=100))
+  (flight, folder) = each((6, "store"), (6, "other"), (7, "other"))
+  operation = each(1..=130)
   with_log(recorded(7, 0) + recorded(6, 1), () => {
+    write_file("later", recorded(7, 1) + recorded(6, 1))
     (first, second) = sim.pause_at_file_operation(
       operation,
       1m,
       () => run_command("{salvage_7} --report report"),
-      _ => run_command("salvage log --flight 6 --into {folder} --report report"),
+      _ => run_command("salvage later --flight {flight} --into {folder} --report report"),
     )
 
-    if operation == 100 { expect second is none }  // So no operation was left out.
+    if operation == 130 { expect second is none }  // So no operation was left out.
 
-    // One store can't hold both flights.
+    // Neither a store nor a report is replaced by another flight's.
     results: List<CommandResult> = if second is some(other) { [first, other] } else { [first] }
     finished = results.filter(ended => ended.exit_code == 0)
-    expect finished.size == if folder == "store" { 1 } else { results.size }
+    expect finished.size == if flight == 6 { 1 } else { results.size }
     expect finished.any(ended => read_file("report") == ended.stdout)
   })
 }

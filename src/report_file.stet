@@ -1,7 +1,7 @@
 // Saves a salvage's report in the file that the technician names.
 import io
 import system
-import ./page
+import ./page { Flight }
 import ./source
 
 // A report has no byte below this, and nor does other text. Every page has one, as its closing
@@ -25,7 +25,7 @@ NotSaved is Shown {
 
 // Replaces the file whole or not at all, unless it's one of `spared`. Those must exist by now, and
 // so must their folders, since a path such as store/../a.log leads nowhere until then.
-pub fn save(path: Path, report: Str, spared: [Path]) {
+pub fn save(path: Path, report: Str, flight: Flight, spared: [Path]) {
   // It writes nothing but that file, and only succeeds once that's safely on the disk.
   claim never uses files except [files.read, io.save_with]
   claim io.save_with.calls.size <= 1
@@ -39,6 +39,15 @@ pub fn save(path: Path, report: Str, spared: [Path]) {
     target == path and every contents: List<u8> {
       if not is_missing(path) and io.holds(path.display(), contents) {
         every offset in 0..contents.size { not page.is_intact(source.window(contents, offset)) }
+      }
+    }
+  }
+
+  // Nor is anything else, but for an earlier report of the same flight.
+  claim before io.save_with(_, _, _) {
+    every contents: List<u8> {
+      if not is_missing(path) and io.holds(path.display(), contents) {
+        is_empty_or_report(contents, flight)
       }
     }
   }
@@ -93,3 +102,7 @@ fn has_binary_data(path: Path) -> Bool {
 }
 
 spec fn is_missing(path: Path) -> Bool { io.stat(path) returned none }
+
+spec fn is_empty_or_report(contents: [u8], flight: Flight) -> Bool {
+  contents.size == 0 or appears_at(contents, "flight {flight}: salvaged ", 0)
+}
