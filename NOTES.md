@@ -1,10 +1,7 @@
 # Notes
 
 ## Open questions about the spec
-- **Which files may `--report` replace?** The ticket names only an earlier report. A slip such as
-  `salvage --report a.log b.log ...` would destroy a copy that the salvage was never told of,
-  against rule 1. So for now a file is only replaced if it's text, which no page and no store's file
-  is. Any text is replaced, even if it isn't a report.
+None.
 
 ## Rules that must always hold
 1. No copy of the log is ever modified.
@@ -26,6 +23,7 @@
 10. Whenever the salvage is killed, the `--report` file is as it was or holds the whole report.
 11. A report is only saved for a salvage that finished, and a salvage with `--report` that exits
     with 0 has saved it.
+12. A report only replaces a file that's empty or is a report of the same flight.
 
 ## Other rules
 - The recorder never uses a flight number twice, so a flight is known by its number alone.
@@ -45,7 +43,10 @@
   over a file that isn't text (it has a byte below 9) or can't be read, or to a pipe or a device.
 - If the report's file is a symbolic link, the file that it leads to is replaced. A link in the
   store's folder can't lead out of it.
-- If salvages that run at once save to the same file, it ends up with the whole report of one.
+- Salvages that save to the same file at once take turns, so it ends up with the whole report of
+  one, and one of another flight is refused. The turn is a lock on the report's hidden file. If
+  that's left by a kill on a disk with no locks, the next salvage says so and waits for its removal.
+  If something that can't be removed has its name, the report isn't saved.
 - An interrupted salvage starts over, and until one finishes the store answers no lookups.
 - A flight with no intact page in any copy is a failure and makes no store, since its number may be
   a typo. The message names the flights that the copies do have.

@@ -1004,11 +1004,16 @@ test "a reader that stops doesn't cut the saved report short" with scenarios {
   })
 }
 
-test "a report replaces any text, however long, and an empty file" with scenarios {
+test "a report replaces one of its flight, however long, and an empty file" with scenarios {
   with_log(damaged_log(), () => {
     write_file(
       "report",
-      each("", "Für die Akten:\r\n\t{earlier_report}", earlier_report.repeat(2000)),
+      each(
+        "",
+        "flight 7: salvaged ",
+        "{earlier_report}\r\n\tFür die Akten",
+        earlier_report.repeat(2000),
+      ),
     )
     salvaged = run_command("{salvage_7} --report report")
     expect salvaged == run_command(salvage_7) and read_file("report") == salvaged.stdout
@@ -1097,7 +1102,7 @@ test "two salvages at once leave the whole report of one that finished" with sce
     write_file("later", recorded(7, 1) + recorded(6, 1))
     (first, second) = sim.pause_at_file_operation(
       operation,
-      1m,
+      20s,  // The second may wait out the pause, and after 30 s a paused read counts as failed.
       () => run_command("{salvage_7} --report report"),
       _ => run_command("salvage later --flight {flight} --into {folder} --report report"),
     )

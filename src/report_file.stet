@@ -9,13 +9,14 @@ import ./source
 const lowest_text_byte: u8 = '\t'
 
 pub data NotSaved { name: Text, obstacle: Obstacle }
-pub type Obstacle = is_input_or_store | not_text | failed(io.Error)
+pub type Obstacle = is_input_or_store | not_text | not_a_report | failed(io.Error)
 
 NotSaved is Shown {
   fn text(self) -> LogLine {
     reason: LogLine = match @obstacle {
       :is_input_or_store => "it's a copy of the log or a file of the store"
       :not_text => "it isn't text, so it may be a log or a store's file"
+      :not_a_report => "it's neither empty nor a report of this flight"
       :failed(error) => "{error.reason}"
     }
 
@@ -27,15 +28,15 @@ NotSaved is Shown {
 // so must their folders, since a path such as store/../a.log leads nowhere until then.
 pub fn save(path: Path, report: Str, flight: Flight, spared: [Path]) {
   // It writes nothing but that file, and only succeeds once that's safely on the disk.
-  claim never uses files except [files.read, io.save_with]
-  claim io.save_with.calls.size <= 1
-  claim if succeeds { io.save_with(path, durable: true) returned _ }
-  claim before io.save_with(_, _, _) {
+  claim never uses files except [files.read, io.update]
+  claim io.update.calls.size <= 1
+  claim if succeeds { io.update(path) returned _ }
+  claim before io.update(_, _, _, _) {
     every other in spared { io.is_same_file(path, other) returned false }
   }
 
   // No page of any flight is ever lost to a report, whoever's file it's in.
-  claim before io.save_with(target, _, _) {
+  claim before io.update(target, _, _, _) {
     target == path and every contents: List<u8> {
       if not is_missing(path) and io.holds(path.display(), contents) {
         every offset in 0..contents.size { not page.is_intact(source.window(contents, offset)) }
@@ -44,7 +45,7 @@ pub fn save(path: Path, report: Str, flight: Flight, spared: [Path]) {
   }
 
   // Nor is anything else, but for an earlier report of the same flight.
-  claim before io.save_with(_, _, _) {
+  claim before io.update(_, _, _, _) {
     every contents: List<u8> {
       if not is_missing(path) and io.holds(path.display(), contents) {
         is_empty_or_report(contents, flight)
@@ -57,11 +58,14 @@ pub fn save(path: Path, report: Str, flight: Flight, spared: [Path]) {
       if io.is_same_file(path, other) { fail Obstacle.is_input_or_store }
     }
 
-    // It may also be a copy that this salvage wasn't given, or a file of another store.
-    if has_binary_data(path) { fail Obstacle.not_text }
+    // An update reads the whole file into memory, so a large log has to be refused first.
+    check_replaceable(path, flight)
 
-    // Unlike `io.save`, this never writes in place, even to a path in /dev.
-    io.save_with(path, add => add(report))
+    // Updates take turns, so this sees any report that another salvage has saved since.
+    io.update(path, had => {
+      if had is some(contents) and is_other_file(contents, flight) { fail Obstacle.not_a_report }
+      report.bytes
+    })
   } catch e {
     fail NotSaved {
       name: path.display(),
@@ -73,19 +77,23 @@ pub fn save(path: Path, report: Str, flight: Flight, spared: [Path]) {
   }
 }
 
-// Fails for a pipe or a device, which can't be replaced whole.
-fn has_binary_data(path: Path) -> Bool {
+// Fails unless the file is missing, is empty, or is text that begins as the flight's report does.
+fn check_replaceable(path: Path, flight: Flight) {
   claim never uses files except [files.read]
   claim every contents: List<u8> {
-    if succeeds and not is_missing(path) and io.holds(path.display(), contents) {
-      result == any byte in contents { byte < 9 }
+    if not fails io.Error and not is_missing(path) and io.holds(path.display(), contents) {
+      succeeds == (is_empty_or_report(contents, flight) and every byte in contents { byte >= 9 })
+        and (fails Obstacle.not_text) == any byte in contents { byte < 9 }
     }
   }
 
-  found = io.stat(path) else return false
+  // A pipe or a device can't be replaced whole.
+  found = io.stat(path) else return
   if found.kind is not :file | :folder { fail io.error(path, :not_file) }
 
   var input = io.reader(path)
+  _ = input.fill(heading(flight).size)
+  is_other = is_other_file(input.buffered(), flight)
   while input.fill(1) > 0 {
     invariant input.name == path.display() and input.end == system.no_limit
     invariant every contents: List<u8> {
@@ -94,12 +102,19 @@ fn has_binary_data(path: Path) -> Bool {
       }
     }
 
-    if input.buffered().any(byte => byte < lowest_text_byte) { return true }
+    if input.buffered().any(byte => byte < lowest_text_byte) { fail Obstacle.not_text }
     input.skip(input.buffered().size)
   }
 
-  false
+  if is_other { fail Obstacle.not_a_report }
 }
+
+// Whether a file that begins with these bytes is neither empty nor a report of the flight.
+fn is_other_file(start: [u8], flight: Flight) -> Bool {
+  not start.is_empty() and not start.starts_with(heading(flight))
+}
+
+fn heading(flight: Flight) -> Text { "flight {flight}: salvaged " }
 
 spec fn is_missing(path: Path) -> Bool { io.stat(path) returned none }
 
