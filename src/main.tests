@@ -1142,3 +1142,45 @@ test "a report doesn't replace notes, an erased card or another flight's report"
     expect read_file_bytes("notes.txt") == before
   })
 }
+
+fn would_lose_pages() -> CommandResult {
+  failure("the folder holds pages that this salvage would lose, so choose a new folder")
+}
+
+test "a store that has lost its index keeps its records, which can be salvaged" with scenarios {
+  with_copies(recorded(7, 0) + recorded(6, 1), recorded(7, 1), () => {
+    expect run_command(salvage_both).exit_code == 0
+    found = run_command("find store")
+    remove_file("store/time.index")
+    before = store_files("store")
+
+    arguments = each("a b --flight 6", "a --flight 7")
+    expect run_command("salvage {arguments} --into store") == would_lose_pages()
+    expect store_files("store") == before
+
+    expect run_command("salvage store/records.pages --flight 7 --into new").exit_code == 0
+    expect run_command("find new") == found
+  })
+}
+
+test "a page at an odd offset of the records is kept, until a copy has it" with scenarios {
+  with_log([], () => {
+    write_file("a.log", climb_page())
+    write_file("b.log", climb_page() + landing_page())
+    write_file("s/records.pages", concat(["xyz", landing_page()]))
+    expect run_command("salvage a.log --flight 7 --into s") == would_lose_pages()
+
+    report = """
+      flight 7: salvaged 4 records from 2 pages
+      copy a.log: 1 page, 0 in no other copy
+      copy b.log: 2 pages, 1 in no other copy
+      left out: 1 repeated page
+      no gaps
+
+      """
+    write_file("empty.txt", "")
+    expect run_command("salvage a.log b.log --flight 7 --into s --report empty.txt")
+      == CommandResult { stdout: report }
+    expect read_file("empty.txt") == report
+  })
+}
