@@ -1184,3 +1184,12 @@ test "a page at an odd offset of the records is kept, until a copy has it" with 
     expect read_file("empty.txt") == report
   })
 }
+
+test "whatever fails, another flight's records with no index are kept" with scenarios {
+  with_log(recorded(7, 0), () => {
+    write_file("store/records.pages", recorded(6, 2))
+    expect simulate(() => run_command(salvage_7)).exit_code != 0
+    expect run_command(salvage_7) == would_lose_pages()
+    expect store_files("store") == [("records.pages", recorded(6, 2))]
+  })
+}

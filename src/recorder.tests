@@ -62,6 +62,23 @@ pub fn impact_page(last_payload: Str) -> List<u8> {
   page.encode(Page { flight: 7, first_sequence: 126, is_last: true, records }) else panic("it fits")
 }
 
+// Flight 7's records 0 and 2, on a page each. Side by side, their payloads make an intact page of
+// `flight`, from the middle of the first to the middle of the second.
+pub fn with_page_across(flight: Flight) -> (List<u8>, List<u8>) {
+  header = with_one_payload(flight, 9, List.filled(2019, u8(0)))[..21]
+  first = with_one_payload(7, 0, List.filled(1003, u8(0)) + header)
+  var second = with_one_payload(7, 2, List.filled(2019, u8(0)))
+  across = resealed(first[1024..] + second[..1024])
+  second.store_le64(1016, page.stored_checksum(across))
+  (first, resealed(second))
+}
+
+pub fn with_one_payload(flight: Flight, sequence: u32, payload: [u8]) -> List<u8> {
+  records = [Record { time: 0, payload }]
+  page.encode(Page { flight, first_sequence: sequence, is_last: false, records })
+    else panic("it fits")
+}
+
 pub table Format | digit: u8 {
   flg1           | '1'
   flg2           | '2'

@@ -2,7 +2,10 @@ import codec
 import crc
 import system { FakeDisk }
 import ./places { Place }
-import ./recorder { Format, in_format, recorded, torn, with_other_payload }
+import ./recorder {
+  Fate, Format, in_format, left_in_log, recorded, torn, with_one_payload, with_other_payload,
+  with_page_across,
+}
 
 with Fs, Disk, FileInfo, FileControl = FakeDisk.new()
 
@@ -249,4 +252,71 @@ test "one page passes for another only if all their bytes are the same" (
   )
 
   expect [as_repeat, as_reread, as_rerun, as_stored] == [mine == other; 4]
+}
+
+type PageNumber = Int where 0 <= it <= 3
+type Version = same | other_flight | other_format | other_payload
+type Remains = List<(PageNumber, Version, Fate)> where it.size <= 4
+
+fn records_file_of(remains: Remains) -> List<u8> {
+  remains.flat_map(((number, version, fate)) => {
+    written = match version {
+      :same => recorded(7, number)
+      :other_flight => recorded(6, number)
+      :other_format => in_format(:flg1, recorded(7, number))
+      :other_payload => with_other_payload(7, number)
+    }
+
+    left_in_log(fate, written, recorded(5, number))
+  })
+}
+
+fn intact_pages_in(contents: [u8]) -> List<List<u8>> {
+  var pages = List<List<u8>>()
+  for at in 0..contents.size {
+    bytes = contents.slice(at, at + 2048) else break
+    if page.decode(bytes) is not none { pages.push(bytes) }
+  }
+
+  pages
+}
+
+// Saves flight 7's pages, which are in order, over records that have no index.
+fn expect_no_page_lost(before: [u8], pages: [List<u8>]) {
+  io.make_folders("store")
+  io.save("store/records.pages", before)
+  (entries, after) = (pages.map(bytes => entry_of(bytes)), pages.join([]))
+  salvaged = Index.of(7, entries)
+  is_saved = (save("store", salvaged, places_in("log", salvaged), entry => {
+    pages[entries.find(entry) else panic("it's indexed")]
+  }) succeeds)
+
+  expect is_saved == intact_pages_in(before).all(bytes => after.contains(bytes))
+  expect io.read("store/records.pages") == if is_saved { after[..] } else { before }
+  expect io.list_names("store").size == if is_saved { 3 } else { 1 }
+}
+
+test "records with no index are replaced just if no intact page is lost" (remains: Remains) {
+  expect_no_page_lost(records_file_of(remains), [recorded(7, 0), recorded(7, 2)])
+}
+
+// A salvage that's killed just before its index leaves such a page, though no copy had it.
+test "a page across two others is only lost if they're no longer side by side" {
+  (first, last) = with_page_across(each(6, 7))
+  expect intact_pages_in(first + last).size == 3
+  pages = each<List<List<u8>>>(
+    [first, last],
+    [first, last, with_one_payload(7, 3, "after")],
+    [first, with_one_payload(7, 1, "between"), last],
+  )
+
+  expect_no_page_lost(first + last, pages)
+}
+
+test "records with no index that can't be read aren't replaced" {
+  save_pages(7, [0])
+  io.remove("store/time.index")
+  Fs.denied = ["store/records.pages"]
+  expect save_pages(7, [0]) fails io.Error { reason: :denied, .. }
+  expect io.list_names("store") == ["records.pages", "source.places"]
 }
