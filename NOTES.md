@@ -24,6 +24,8 @@ None.
 11. A report is only saved for a salvage that finished, and a salvage with `--report` that exits
     with 0 has saved it.
 12. A report only replaces a file that's empty or is a report of the same flight.
+13. A records.pages is never replaced by one that lacks an intact page that it had, of any flight
+    and at any offset, except to mend that same finished salvage.
 
 ## Other rules
 - The recorder never uses a flight number twice, so a flight is known by its number alone.
@@ -60,8 +62,9 @@ None.
 - A copy has to be a file that can be read at any offset, so a pipe is refused. A named pipe is
   only refused once something opens it to write.
 - The store's folder is made if it's missing. Its three files can't be symbolic links, and other
-  files in it are left alone. Without an index, a records.pages or a source.places that's already
-  there is overwritten.
+  files in it are left alone. Without an index, a source.places that's there is overwritten.
+- A page that lies across two neighbors in the new records.pages counts as kept, though it isn't
+  indexed. Otherwise a killed salvage could refuse its own records, against rule 6.
 - A second salvage into the same folder waits for the first.
 - Damage to a store fails the lookup that meets it, possibly after some records were printed. The
   same salvage mends damaged records. A missing records.pages counts as damaged, but one that's

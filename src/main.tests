@@ -676,7 +676,7 @@ fn store_files(folder: Str) -> List<(Text, List<u8>)> {
 }
 
 // What the folder held before the salvage that's interrupted.
-type Before = nothing | same_salvage | other_flights_records
+type Before = nothing | same_salvage | some_of_its_records
 
 test "the index never points to a missing record, and a rerun gives the same files" with scenarios {
   before = each(Before.all)
@@ -686,7 +686,7 @@ test "the index never points to a missing record, and a rerun gives the same fil
     match before {
       :nothing => {}
       :same_salvage => expect run_command(salvage_7).exit_code == 0
-      :other_flights_records => write_file("store/records.pages", recorded(6, 2))
+      :some_of_its_records => write_file("store/records.pages", erased() + recorded(7, 3))
     }
 
     interrupted = simulate(() => run_command(salvage_7))

@@ -1,6 +1,7 @@
 // Reads the copies of the damaged log. A copy may have lost any bytes, and not only whole pages, so
 // a page is looked for at every offset.
 import io
+import xxh
 import ./index { Entry }
 import ./page { Flight }
 import ./places { Place }
@@ -298,6 +299,88 @@ proof fn no_page_is_skipped(chunk: [u8], start: Int, at: Int, distance: Int) {
       }
     }
   }
+}
+
+// Whether an intact page with this digest, of any flight, begins anywhere in the bytes.
+pub spec fn has_digest(contents: [u8], digest: u64) -> Bool {
+  any offset in 0..contents.size {
+    page.is_intact(window(contents, offset)) and xxh.xxh64(window(contents, offset)) == digest
+  }
+}
+
+// Whether the digests include that of each intact page that begins before `end`.
+spec fn misses_no_digest(digests: [u64], contents: [u8], end: Int) -> Bool {
+  every offset in 0..end {
+    not page.is_intact(window(contents, offset)) or digests.has(xxh.xxh64(window(contents, offset)))
+  }
+}
+
+// Returns the digest of each intact page in a file, of any flight and at any offset.
+pub fn digests_of(file: io.File, chunk_size: ChunkSize = 1 << 20) -> List<u64> {
+  claim never uses files except [files.read]
+  claim every contents: List<u8> {
+    if succeeds and io.holds(file.name, contents) {
+      misses_no_digest(result, contents, contents.size)
+    }
+  }
+
+  var buffer = List.filled(chunk_size + page.size - 1, u8(0)), start = 0, digests = List<u64>()
+  loop {
+    invariant every contents: List<u8> {
+      if io.holds(file.name, contents) {
+        start <= contents.size and misses_no_digest(digests, contents, start)
+      }
+    }
+
+    filled = file.read_at(start, edit buffer)
+    chunk = buffer[..filled]
+    prove every contents: List<u8> {
+      if io.holds(file.name, contents) { appears_at(contents, chunk, start) }
+    }
+
+    found = digests_in(chunk)
+    proof chunk_adds_its_digests(digests, found, chunk, start)
+    digests.extend(found)
+    if filled < buffer.size { return digests }
+    start += chunk_size
+  }
+}
+
+proof fn chunk_adds_its_digests(earlier: [u64], found: [u64], chunk: [u8], start: Int) {
+  require misses_no_digest(found, chunk, chunk.size)
+  claim every contents: List<u8> {
+    if appears_at(contents, chunk, start) and misses_no_digest(earlier, contents, start) {
+      misses_no_digest(earlier + found, contents, start + chunk.size - 2047)
+    }
+  }
+
+  prove every contents: List<u8> {
+    every offset in start..start + chunk.size - 2047 {
+      if appears_at(contents, chunk, start) {
+        window(contents, offset) == window(chunk, offset - start)
+      }
+    }
+  }
+}
+
+// Returns the digest of each intact page that lies wholly in a chunk.
+pub fn digests_in(chunk: [u8]) -> List<u64> {
+  claim misses_no_digest(result, chunk, chunk.size)
+  claim every digest in result { has_digest(chunk, digest) }
+
+  var digests = List<u64>(), at = 0
+  while chunk[at..].find_bytes(page.magic) is some(distance) {
+    invariant misses_no_digest(digests, chunk, at)
+
+    proof no_page_is_skipped(chunk, 0, at, distance)
+    at += distance
+    bytes = chunk.slice(at, at + page.size) else break
+    if page.decode(bytes) is not none { digests.push(xxh.xxh64(bytes)) }
+    at += 1
+  }
+
+  proof no_page_is_skipped(chunk, 0, at, chunk.size - 2047 - at)
+  digests
 }
 
 // Goes by the whole entry, since pages that contradict each other may begin with the same record.

@@ -7,10 +7,12 @@
 //
 // Each file is replaced whole or not at all, and the index comes last. So a salvage is finished
 // exactly when there's an index, and after that nothing but the same salvage may write here.
+// Before that, any salvage may, so long as it keeps every intact page that records.pages has.
 import io
 import ./index { Entry, Index }
 import ./page { Flight, Page, Record, Time }
 import ./places { Places, SavedPlaces }
+import ./source
 
 const records_name = "records.pages"
 const index_name = "time.index"
@@ -27,6 +29,7 @@ pub type StoreError =
   | damaged_places
   | no_places
   | holds_another_salvage(Flight)
+  | would_lose_pages
   | log_changed
 
 StoreError is Shown {
@@ -39,6 +42,8 @@ StoreError is Shown {
       :no_places => "the store has no places, so run the salvage again"
       :holds_another_salvage(flight) =>
         "the store holds a different salvage, of flight {flight}, so choose a new folder"
+      :would_lose_pages =>
+        "the folder holds pages that this salvage would lose, so choose a new folder"
       :log_changed => "the log changed while it was being salvaged"
     }
   }
@@ -98,6 +103,12 @@ pub fn save(
     }
   }
 
+  // Without an index, the records are only replaced by ones that have all of their intact pages.
+  claim before io.Folder.save_with(folder, _, _, _, _) {
+    (any read_index(_) returned existing { existing is not none })
+      or are_pages_kept(folder.name_of(records_name), salvaged)
+  }
+
   claim before read_index(_) { io.Folder.lock returned _ }
 
   // It changes files in no other way.
@@ -118,6 +129,8 @@ pub fn save(
   if read_index(folder) is some(existing) {
     if not existing.matches(salvaged) { fail StoreError.holds_another_salvage(existing.flight) }
     had = read_places(folder, existing)
+  } else {
+    check_pages_kept(folder, salvaged, read_page)
   }
 
   var old_pages = 0
@@ -137,6 +150,62 @@ spec fn is_same_salvage(saved: Index, salvaged: Index) -> Bool {
     and every i, entry in salvaged.entries {
       saved.entries[i] == entry or saved.entries[i] == Entry { ..entry, digest: none }
     }
+}
+
+// Fails if the records file has an intact page that this salvage's wouldn't.
+fn check_pages_kept(
+  folder: io.Folder,
+  salvaged: Index,
+  read_page: fn(Entry) -> List<u8> fails io.Error,
+) {
+  claim if succeeds { are_pages_kept(folder.name_of(records_name), salvaged) }
+
+  records = folder.open(records_name) catch io.Error { reason: :missing, .. } { return }
+  held = source.digests_of(records)
+  var at_risk = Set.of(held)
+  for entry in salvaged.entries {
+    invariant every digest in held { at_risk.has(digest) or would_have(salvaged, digest) }
+
+    if entry.digest is some(digest) { _ = at_risk.swap_remove(digest) }
+  }
+
+  if at_risk.is_empty() { return }
+
+  // The payloads of two neighbors may together make a page that no copy has. If that counted as
+  // lost, a salvage that was killed before it wrote its index would refuse its own records.
+  var previous = List<u8>()
+  for position, entry in salvaged.entries {
+    invariant every digest in held { at_risk.has(digest) or would_have(salvaged, digest) }
+    invariant previous.size == 0
+      or (position > 0 and salvaged.entries[position - 1].describes(previous, salvaged.flight))
+
+    bytes = read_page(entry)
+    if indexed_page(salvaged.flight, entry, bytes) is none { fail StoreError.log_changed }
+    for digest in source.digests_in(previous + bytes) { _ = at_risk.swap_remove(digest) }
+    previous = bytes
+  }
+
+  if not at_risk.is_empty() { fail StoreError.would_lose_pages }
+}
+
+spec fn are_pages_kept(name: Str, salvaged: Index) -> Bool {
+  are_records_missing() or any source.digests_of(file, _) returned digests {
+    file.name == name and every digest in digests { would_have(salvaged, digest) }
+  }
+}
+
+// Whether a page with this digest is one of the index's, or lies across two neighbors among them.
+spec fn would_have(index: Index, digest: u64) -> Bool {
+  any position, entry in index.entries {
+    entry.digest == digest or any earlier: List<u8> {
+      any later: List<u8> {
+        (earlier.size == 0
+            or (position > 0 and index.entries[position - 1].describes(earlier, index.flight)))
+          and entry.describes(later, index.flight)
+          and source.has_digest(earlier + later, digest)
+      }
+    }
+  }
 }
 
 fn add_pages(
