@@ -1193,3 +1193,15 @@ test "whatever fails, another flight's records with no index are kept" with scen
     expect store_files("store") == [("records.pages", recorded(6, 2))]
   })
 }
+
+test "gaps doesn't vouch for records that are gone, cut short or changed" with scenarios {
+  log = climb_page() + landing_page()
+  left = each<List<u8>?>(none, climb_page(), log.replace("landed", "lended"))
+  with_log(log, () => {
+    expect run_command(salvage_7).exit_code == 0
+    remove_file("store/records.pages")
+    if left is some(contents) { write_file("store/records.pages", contents) }
+    expect run_command("gaps store")
+      == failure("the store's records are damaged, so run the salvage again")
+  })
+}
