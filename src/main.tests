@@ -1205,3 +1205,44 @@ test "gaps doesn't vouch for records that are gone, cut short or changed" with s
       == failure("the store's records are damaged, so run the salvage again")
   })
 }
+
+table StoreFile | path: Str {
+  records       | "store/records.pages"
+  index         | "store/time.index"
+  places        | "store/source.places"
+}
+
+type Harm = removed | made_folder | lengthened | cut_at(u16) | flipped_at(u16)
+
+fn do_harm(harm: Harm, path: Str) {
+  var contents = read_file_bytes(path) else panic("it was saved")
+  remove_file(path)
+  match harm {
+    :removed => {}
+    :made_folder => write_file("{path}/inner", "")
+    :lengthened => write_file(path, contents + erased())
+    :cut_at(at) => write_file(path, contents[..Int(at) % contents.size])
+    :flipped_at(at) => {
+      contents[Int(at) % contents.size] ^= 1
+      write_file(path, contents)
+    }
+  }
+}
+
+test "however a store is harmed, gaps fails just as find does" (plan: Plan, harm: Harm)
+    with scenarios {
+  (crash, file) = (plan.crash(), each(StoreFile.all))
+  if crash.survivors.is_empty() { return }
+  with_log(crash.log, () => {
+    expect run_command(salvage_7).exit_code == 0
+    listed = run_command("gaps store")
+    do_harm(harm, file.path)
+
+    found = run_command("find store")
+    if found.exit_code == 0 {
+      expect run_command("gaps store") == listed and found.stdout == crash.records()
+    } else {
+      expect run_command("gaps store") == CommandResult { ..found, stdout: "" }
+    }
+  })
+}
