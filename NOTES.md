@@ -26,6 +26,7 @@ None.
 12. A report only replaces a file that's empty or is a report of the same flight.
 13. A records.pages is never replaced by one that lacks an intact page that it had, of any flight
     and at any offset, except to mend that same finished salvage.
+14. When `gaps` exits with 0, every record that's in no listed gap can be read from the store.
 
 ## Other rules
 - The recorder never uses a flight number twice, so a flight is known by its number alone.

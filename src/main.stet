@@ -83,7 +83,7 @@ fn run(command: Command) -> u8 {
     }
     :find(folder, period) => return look_up(Store.open(folder.path()), period, :records)
     :trace(folder, period) => return look_up(Store.open(folder.path()), period, :places)
-    :gaps(folder) => io.write_stdout(Gaps.of(Store.open(folder.path()).index).listing())
+    :gaps(folder) => list_gaps(Store.open(folder.path()))
     :sample(options) =>
       io.write_stdout(sample.write(options.out.path(), options.pages, options.seed))
   }
@@ -118,6 +118,15 @@ fn salvage_and_report(copies: [LogCopy], flight: Flight, store_path: Path, repor
   }
 
   io.write_stdout(report)
+}
+
+// The list implies that the store has every other record, so those are read first.
+fn list_gaps(salvaged: Store) {
+  claim before io.write_stdout(_) { Store.check_records returned _ }
+  claim if succeeds { Store.check_records returned _ }
+
+  salvaged.check_records()
+  io.write_stdout(Gaps.of(salvaged.index).listing())
 }
 
 // What a lookup prints.

@@ -326,6 +326,17 @@ pub fn Store.each_record(self, from: Time, to: Time, visit: fn(Int, Record) fail
     }
   }
 
+  // It only succeeds if the file has all of the period's pages.
+  claim every contents: List<u8> {
+    if succeeds and io.holds(@folder.name_of(records_name), contents) {
+      every position, entry in @index.entries {
+        if from <= entry.last_time and entry.first_time <= to {
+          entry.describes(page_in(contents, position), @index.flight)
+        }
+      }
+    }
+  }
+
   // If the file is gone, the lookup fails with the advice that mends it.
   claim if are_records_missing() { fails StoreError.damaged_records }
 
@@ -343,6 +354,14 @@ pub fn Store.each_record(self, from: Time, to: Time, visit: fn(Int, Record) fail
       }
     }
 
+    invariant every contents: List<u8> {
+      if io.holds(records.name, contents) {
+        every done in start..position {
+          @index.entries[done].describes(page_in(contents, done), @index.flight)
+        }
+      }
+    }
+
     bytes = records.read_exact(position * page.size, page.size) else fail StoreError.damaged_records
     found = indexed_page(@index.flight, @index.entries[position], bytes)
       else fail StoreError.damaged_records
@@ -353,6 +372,18 @@ pub fn Store.each_record(self, from: Time, to: Time, visit: fn(Int, Record) fail
       if from <= record.time <= to { visit_record(visit, found.first_sequence + i, record) }
     }
   }
+}
+
+// Fails just as a lookup of the whole flight would.
+pub fn Store.check_records(self) {
+  claim never uses files except [files.read]
+  claim every contents: List<u8> {
+    if succeeds and io.holds(@folder.name_of(records_name), contents) {
+      has_pages_of(contents, @index)
+    }
+  }
+
+  @each_record(0, u32.max_value(), (_, _) => {})
 }
 
 // Visits the entry of each page that has a record from `from` to `to`, in order. The index alone
