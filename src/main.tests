@@ -1246,3 +1246,23 @@ test "however a store is harmed, gaps fails just as find does" (plan: Plan, harm
     }
   })
 }
+
+const draft_is_spared = "its hidden draft would replace a copy of the log or a file of the store"
+
+test "a copy with the name of the report's draft isn't deleted" with scenarios {
+  (name, log) = (".r.txt.0a93ef64a38202b3.saving~", climb_page() + landing_page())
+  with_log([], () => {
+    write_file(name, log)
+    expect run_command("salvage {name} --flight 7 --into s --report r.txt")
+      == not_saved("r.txt", draft_is_spared)
+    expect run_command("salvage {name} --flight 7 --into t")
+      == CommandResult { stdout: "flight 7: salvaged 4 records from 2 pages\nno gaps\n" }
+    expect read_file_bytes(name) == log and read_file("r.txt") is none
+
+    // It's only in the way of that one file.
+    for other in ["q.txt", "t/r.txt"] {
+      expect run_command("salvage {name} --flight 7 --into t --report {other}").exit_code == 0
+      expect read_file_bytes(name) == log
+    }
+  })
+}
