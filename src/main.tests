@@ -1,5 +1,6 @@
 // These tests run the real main on a simulated machine.
 import codec
+import file_details
 import io
 import sim
 import server/scenarios {
@@ -1265,4 +1266,74 @@ test "a copy with the name of the report's draft isn't deleted" with scenarios {
       expect read_file_bytes(name) == log
     }
   })
+}
+
+// Watches a salvage for every name that it uses beside its report, so that the test doesn't rest on
+// how the library names a draft. It leaves the folder empty.
+fn names_used_for(report: Str) -> List<Text> {
+  main_host().run_function(() => io.make_folders("papers"))
+  var used = Set<Text>(), operation = 1
+  loop {
+    (salvaged, seen) = sim.pause_at_file_operation(
+      operation,
+      1m,
+      () => run_command("{salvage_7} --report papers/{report}"),
+      _ => store_files("papers").map(file => file.0),
+    )
+
+    expect salvaged.exit_code == 0
+    remove_file("papers/{report}")
+    used.extend(seen else return used.keys())
+    operation += 1
+  }
+}
+
+// A name is some padding, to reach the longest that a disk allows, and then a few characters.
+type NamePadding = Int where 0 <= it <= 223
+type NameEnding = List<Character> where 1 <= it.size <= 8
+
+table Character | text: Str {
+  small         | "r"
+  capital       | "R"
+  extension     | ".txt"
+  two_bytes     | "É"
+  three_bytes   | "€"
+  four_bytes    | "🚁"
+}
+
+fn expect_copies_spared_by(report: Str) {
+  with_log(recorded(7, 0), () => {
+    used = names_used_for(report)
+    expect used.size >= 2
+    for name in used {
+      write_file("papers/{name}", recorded(7, 0))
+      main_host().run_function(() => {
+        top = io.Folder.open_to_edit(".")
+        file_details.make_symlink_below(top, "soft", "papers/{name}")
+        file_details.make_hard_link("papers/{name}", "hard")
+        file_details.make_symlink_below(top, "linked", "papers/{report}")
+      })
+
+      for named in ["papers/{name}", "soft", "log hard"] {
+        for file in ["papers/{report}", "store/../papers/{report}", "linked"] {
+          refused = run_command("salvage {named} --flight 7 --into store --report {file}")
+          expect store_files("papers") == [(name, recorded(7, 0))]
+          expect refused.exit_code == 1 and refused.stdout == ""
+        }
+      }
+
+      for made in ["soft", "hard", "linked", "papers/{name}"] { remove_file(made) }
+    }
+  })
+}
+
+test "no copy is lost, whatever name beside the report it has" (
+  padding: NamePadding,
+  ending: NameEnding,
+) with scenarios {
+  expect_copies_spared_by("x".repeat(padding) + ending.map(character => character.text).join(""))
+}
+
+test "no copy is lost where a draft's name cuts the report's short" with scenarios {
+  expect_copies_spared_by("{"x".repeat(each(217..=223))}🚁R")
 }
