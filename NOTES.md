@@ -4,7 +4,7 @@
 None.
 
 ## Rules that must always hold
-1. No copy of the log is ever modified.
+1. No copy of the log is ever modified, and none that a salvage was given is ever removed.
 2. No record of another flight or of a torn page enters the result, however well it fits a hole.
    In the new format, that holds whichever sectors were lost and whatever checksums the payloads
    carry. In the old one, a page is taken to be whole if its CRC-64 is right.
@@ -44,6 +44,9 @@ None.
   salvage names the file, prints no report and exits with 1, and the store stays finished.
 - The report can't be saved over a copy that was named or a file of the store, by any name or link,
   over a file that isn't text (it has a byte below 9) or can't be read, or to a pipe or a device.
+- The report is first written to a hidden file beside it, such as `.r.txt.0a93ef64a38202b3.saving~`.
+  It's refused if that's a named copy, even by a hard link. Any other file with that name is taken
+  for a killed salvage's draft, and is removed.
 - If the report's file is a symbolic link, the file that it leads to is replaced. A link in the
   store's folder can't lead out of it.
 - Salvages that save to the same file at once take turns, so it ends up with the whole report of

@@ -1322,7 +1322,10 @@ fn expect_copies_spared_by(report: Str) {
         }
       }
 
-      for made in ["soft", "hard", "linked", "papers/{name}"] { remove_file(made) }
+      remove_file("papers/{name}")
+      main_host().run_function(() => {
+        for link in ["soft", "hard", "linked"] { io.remove("./{link}") }
+      })
     }
   })
 }

@@ -1,6 +1,7 @@
 // Saves a salvage's report in the file that the technician names.
 import io
 import system
+import ./draft
 import ./page { Flight }
 import ./source
 
@@ -9,12 +10,20 @@ import ./source
 const lowest_text_byte: u8 = '\t'
 
 pub data NotSaved { name: Text, obstacle: Obstacle }
-pub type Obstacle = is_input_or_store | not_text | not_a_report | failed(io.Error)
+
+pub type Obstacle =
+  | is_input_or_store
+  | draft_is_input_or_store
+  | not_text
+  | not_a_report
+  | failed(io.Error)
 
 NotSaved is Shown {
   fn text(self) -> LogLine {
     reason: LogLine = match @obstacle {
       :is_input_or_store => "it's a copy of the log or a file of the store"
+      :draft_is_input_or_store =>
+        "its hidden draft would replace a copy of the log or a file of the store"
       :not_text => "it isn't text, so it may be a log or a store's file"
       :not_a_report => "it's neither empty nor a report of this flight"
       :failed(error) => "{error.reason}"
@@ -32,7 +41,10 @@ pub fn save(path: Path, report: Str, flight: Flight, spared: [Path]) {
   claim io.update.calls.size <= 1
   claim if succeeds { io.update(path) returned _ }
   claim before io.update(_, _, _, _) {
-    every other in spared { io.is_same_file(path, other) returned false }
+    every other in spared {
+      io.is_same_file(path, other) returned false
+        and draft.would_replace(path, other) returned false
+    }
   }
 
   // No page of any flight is ever lost to a report, whoever's file it's in.
@@ -60,6 +72,10 @@ pub fn save(path: Path, report: Str, flight: Flight, spared: [Path]) {
 
     // An update reads the whole file into memory, so a large log has to be refused first.
     check_replaceable(path, flight)
+
+    for other in spared {
+      if draft.would_replace(path, other) { fail Obstacle.draft_is_input_or_store }
+    }
 
     // Updates take turns, so this sees any report that another salvage has saved since.
     io.update(path, had => {

@@ -127,6 +127,23 @@ for name in alias twin index_alias nowhere/report.txt fifo /dev/null /dev/stdout
 done
 test ! -e nowhere
 
+# Nor does any link lead the report's hidden draft to a copy.
+mkdir papers
+draft=papers/.r.txt.0a93ef64a38202b3.saving~
+cp original "$draft"
+ln -s "$draft" soft.log
+ln "$draft" hard.log
+ln -s papers/r.txt paper
+ln -s "$PWD/paper" paper_alias
+for copy in "$draft" soft.log hard.log; do
+  for name in papers/r.txt paper paper_alias; do
+    expect_exit 1 "$PROGRAM" salvage "$copy" --flight 7 --into filed --report "$name"
+    expect_text err "\"$name\": the report can't be saved there: its hidden draft"
+    test ! -s out
+    cmp "$draft" original
+  done
+done
+
 # The slowest kind of log, where a page seems to begin every four bytes.
 for magic in FLG1 FLG2; do
   yes "$magic" | tr -d '\n' | head -c 4000000 | cat - original > noisy.log
