@@ -87,8 +87,15 @@ done
 # No link leads a write to the log.
 mkdir hard soft inner
 ln crash.log hard/records.pages
-expect_exit 0 "$PROGRAM" salvage crash.log --flight 7 --into hard
-diff -r flight7 hard
+expect_exit 1 "$PROGRAM" salvage crash.log --flight 7 --into hard
+expect_text err 'the folder holds pages that this salvage would lose'
+
+cat flight7/records.pages flight7/records.pages > twice.log
+ln -f twice.log hard/records.pages
+expect_exit 0 "$PROGRAM" salvage twice.log --flight 7 --into unlinked
+expect_exit 0 "$PROGRAM" salvage twice.log --flight 7 --into hard
+diff -r unlinked hard
+cat flight7/records.pages flight7/records.pages | cmp - twice.log
 
 ln -s ../crash.log soft/records.pages
 expect_exit 1 "$PROGRAM" salvage crash.log --flight 7 --into soft
