@@ -1340,3 +1340,12 @@ test "no copy is lost, whatever name beside the report it has" (
 test "no copy is lost where a draft's name cuts the report's short" with scenarios {
   expect_copies_spared_by("{"x".repeat(each(217..=223))}🚁R")
 }
+
+test "one file doesn't pass for two copies" with scenarios {
+  with_log([], () => {
+    for name in ["a.log", "b.log"] { write_file(name, climb_page() + landing_page()) }
+    expect run_command("salvage a.log b.log ./a.log --flight 7 --into s")
+      == failure("a.log and ./a.log are the same file")
+    expect not main_host().run_function(() => io.exists("s"))
+  })
+}
