@@ -1349,3 +1349,46 @@ test "one file doesn't pass for two copies" with scenarios {
     expect not main_host().run_function(() => io.exists("s"))
   })
 }
+
+// Names for the files a and b, which have equal bytes.
+table Alias  | typed: Str    | shown: Str    | file: Str {
+  plain      | "a"           | "a"           | "a"
+  dotted     | "./a"         | "./a"         | "a"
+  roundabout | "folder/../a" | "folder/../a" | "a"
+  symbolic   | "é"           | `\xc3\xa9`    | "a"
+  hard       | "twin"        | "twin"        | "a"
+  other      | "b"           | "b"           | "b"
+  other_hard | "folder/a"    | "folder/a"    | "b"
+}
+
+type Aliases = List<Alias> where 1 <= it.size <= 4
+
+test "copies are refused just if two of their names lead to one file" (named: Aliases)
+    with scenarios {
+  var refusals = List<CommandResult>()
+  for at, later in named {
+    for earlier in named[..at].filter(alias => alias.file == later.file) {
+      refusals.push(failure("{earlier.shown} and {later.shown} are the same file"))
+    }
+  }
+
+  with_copies(recorded(7, 0), recorded(7, 0), () => {
+    main_host().run_function(() => {
+      io.make_folders("folder")
+      file_details.make_symlink("a", "é")
+      file_details.make_hard_link("a", "twin")
+      file_details.make_hard_link("b", "folder/a")
+    })
+
+    names = named.map(alias => Text(alias.typed))
+    salvaged = run_command("salvage {names.join(" ")} --flight 7 --into store --report report")
+    if Set.of(names).size < names.size {
+      expect salvaged.exit_code == 2
+    } else {
+      expect if refusals.is_empty() { salvaged.exit_code == 0 } else { refusals.has(salvaged) }
+    }
+
+    is_written = main_host().run_function(() => io.exists("store") or io.exists("report"))
+    expect is_written == refusals.is_empty()
+  })
+}
