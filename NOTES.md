@@ -34,8 +34,8 @@ None.
   whole flight is refused, since any of its pages might then be a leftover. The message names one
   such pair, each page with its first place, lower record first and then by place.
 - Each copy is searched alone, so no page is pieced together from two.
-- The same name twice is a wrong command line. Names are compared as typed, so `a.log` and `./a.log`
-  count as two copies, which share all their pages.
+- The same name twice is a wrong command line. Of different names for one file, the message gives
+  the first pair that's complete, reading from the left.
 - If any copy can't be read, or is inside the store's folder, the salvage names it, exits with 1 and
   writes nothing.
 - All the copies are open at once, so there can't be more than the system's limit on open files.

@@ -5,6 +5,7 @@ import ./gaps { Gaps }
 import ./index { Entry, Index }
 import ./page { Flight }
 import ./places { Places }
+import ./printable
 import ./source { Survey }
 import ./store
 
@@ -13,6 +14,7 @@ pub data LogCopy { name: Text, path: Path }
 
 pub type SalvageError =
   | log_inside_store(name: Text)
+  | same_file(earlier: Text, later: Text)
   | flight_not_found(other_flights: List<Flight>)
   | contradiction(earlier: Text, later: Text)
 
@@ -21,6 +23,8 @@ SalvageError is Shown {
     match self {
       :log_inside_store(name) =>
         "{name}: the log is inside the store's folder, so choose another folder"
+      :same_file(earlier, later) =>
+        system.unquoted_line("{escaped(earlier)} and {escaped(later)} are the same file")
       :flight_not_found([]) => "the log has no intact page of any flight"
       :flight_not_found(others) => "the log has no intact page of that flight, only of {others}"
       :contradiction(earlier, later) => system.unquoted_line(
@@ -29,6 +33,8 @@ SalvageError is Shown {
     }
   }
 }
+
+fn escaped(name: Str) -> Text { printable.text(system.raw_name_bytes(name)) }
 
 // Returns a report for the technician. Nothing is written until every copy has been surveyed.
 pub fn run(copies: [LogCopy], flight: Flight, store_path: Path) -> Text {
@@ -86,6 +92,7 @@ pub fn run(copies: [LogCopy], flight: Flight, store_path: Path) -> Text {
     if io.is_within(each.path, store_path) { fail SalvageError.log_inside_store(each.name) }
   }
 
+  check_distinct(copies, logs)
   found = source.survey_all(logs, flight)
   if found.entries.is_empty() {
     fail SalvageError.flight_not_found(found.other_flights.keys().sorted())
@@ -109,6 +116,17 @@ pub fn run(copies: [LogCopy], flight: Flight, store_path: Path) -> Text {
   old_pages =
     store.save(store_path, salvaged, places, entry => source.read_again(logs, places.of(entry)[0]))
   report(found, salvaged, places, old_pages)
+}
+
+// One file that's named twice would seem to confirm each of its own pages.
+fn check_distinct(copies: [LogCopy], logs: [io.File]) {
+  var names = Map<(Int, Int), Text>()
+  for number, log in logs {
+    (found, name) = (log.stat(), copies[number].name)
+    identity = (found.device, found.inode)
+    if names.get(identity) is some(earlier) { fail SalvageError.same_file(earlier, name) }
+    names[identity] = name
+  }
 }
 
 spec fn is_in_a_copy(entry: Entry, copies: [LogCopy], flight: Flight) -> Bool {

@@ -151,6 +151,14 @@ for copy in "$draft" soft.log hard.log; do
   done
 done
 
+# No link makes one file pass for two copies.
+ln -f crash.log "$odd_name"
+for name in "$PWD/crash.log" alias twin /dev/stdin; do
+  expect_exit 1 "$PROGRAM" salvage "$odd_name" original "$name" --flight 7 --into same < crash.log
+  expect_text err './a b\x5c\x0a\xff'" and $name are the same file"
+  test ! -e same
+done
+
 # The slowest kind of log, where a page seems to begin every four bytes.
 for magic in FLG1 FLG2; do
   yes "$magic" | tr -d '\n' | head -c 4000000 | cat - original > noisy.log
