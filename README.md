@@ -26,6 +26,12 @@ Unless the page with which the recorder closed the flight survived, the last gap
 If the reader of the records stops early, as `head` does, `find` stops printing them, still writes
 all of the period's gaps, and exits with 141.
 
+`gaps` reads all of the records before it answers. If any are lost or damaged, it fails just as
+`find` with no period does, and lists no gaps.
+
+**One failed read of any copy stops the salvage.** So copy a failing card to a file first, with a
+tool that goes on past bad sectors, and salvage that file.
+
 If a salvage is interrupted, run it again. The exit code is 0 for success, even with gaps, 1 for a
 failure and 2 for a wrong command line. A log of 2 GB took about 3 seconds and 120 MB of memory,
 and two such copies took about 4 seconds and 200 MB.
@@ -41,6 +47,14 @@ old pages went into the store, `salvage` counts them just before the gaps, and s
 
 Repeats and other flights' pages aren't counted, and the other commands don't repeat the warning.
 
+## A store that has lost its index
+Without time.index, a store answers no lookups. A salvage into its folder is refused, and changes
+nothing, if records.pages can't be read, or has an intact page of any flight that the new store
+wouldn't have. That file is itself a log, so salvage it into a new folder, along with any copies
+that you still have:
+
+    ./flightlog salvage flight7/records.pages --flight 7 --into rescued
+
 ## Several copies
 A failing card loses different pages each time it's read, so name all the copies that you have:
 
@@ -53,6 +67,9 @@ With more than one copy, the report counts the flight's distinct pages in each. 
 total all the copies, and every find of a page after its first is a repeat.
 
     copy a.log: 43 pages, 4 in no other copy
+
+Two names that lead to one file, by any spelling or link, are refused before anything is written.
+Separate files with equal bytes are two copies.
 
 `trace` prints each page that has a record in the period, with the page's whole range and every
 place that held it, by the order named and then by offset. A name is as it was typed, and is escaped
@@ -86,10 +103,11 @@ FILE may be in the store's folder, even a new one, but no other folder is made f
 that's refused, or fails before then, leaves FILE as it was. One that's killed leaves it as it was
 or with the whole report.
 
-An earlier report is replaced, and so is any other text. A copy that you named and the store's own
-files never are. Nor is a file that isn't text, since it may be another copy or part of another
-store. If the report can't be saved, the salvage names FILE, prints no report and exits with 1. The
-store is finished by then, so just run it again with another FILE.
+An existing FILE is only replaced if it's empty, or is a report of the same flight. For flight 7,
+that's text that begins with `flight 7: salvaged `. A copy that you named and the store's own files
+are never replaced, by the report or by the hidden draft that's first written beside it. If the
+report can't be saved, the salvage names FILE, prints no report and exits with 1. The store is
+finished by then, so just run it again with another FILE.
 
 ## How sure is it?
 **Proved**
@@ -110,6 +128,8 @@ The gaps:
   flight's closing page. Without that page, the ending is always a gap.
 - A gap's times are those of the records on either side, and a lost beginning starts at 0. If a
   record may have been lost in some period, it's in one of that period's gaps.
+- `gaps` only lists them, or succeeds, once it has read every page of the index from the store, and
+  found it intact.
 
 The store:
 - The store is given just the pages that its index lists, in order. The index is only written once
@@ -119,6 +139,9 @@ The store:
   found. Places that can't be read are never taken for missing.
 - Records are only written if the store has no index, or one for the same pages. An index that's
   damaged or can't be read is never taken for missing.
+- Where there's no index, records.pages is only replaced by one that has all of its intact pages, of
+  any flight and at any offset, unless another program changes it meanwhile. One that can't be read
+  is never taken for missing.
 - However the store's records are damaged, a lookup gives only records of the period, from intact
   pages of the flight that match the index, once each and in order. If they're undamaged, it gives
   all of the period's, unless reading or printing fails. A missing records file counts as damaged.
@@ -130,9 +153,11 @@ The report:
 - A report is only saved after its salvage has finished. With `--report`, a salvage only prints its
   report, or succeeds, once FILE is safely on the disk. That FILE then holds the whole report is
   only tested.
-- A report never replaces a copy that you named, or any file that has an intact page of any flight,
-  unless FILE changes between being checked and being saved. That it never replaces an index or
-  places, this store's or another's, is only tested.
+- FILE is only replaced if it's empty or begins as that flight's report does, and never if it's a
+  copy that you named or has an intact page of any flight, unless it changes between being checked
+  and being saved. That it's never an index or places, this store's or another's, is only tested.
+- Each copy that you named is first compared with FILE's hidden draft. Finding that draft is only
+  tested. A file that has the draft's name, and that you didn't name, is still removed.
 
 **Where the proofs stop**
 - They don't cover reading your options or printing the answers. So it's only tested that a salvage
@@ -167,6 +192,8 @@ The report:
 - Which pages `trace` picks and how it prints their places, that no place is listed twice, and the
   report's lines on each copy. They're compared with a model, on up to four generated copies.
 - That damaged places are noticed, for each bit of a small file and each length that it's cut to.
+- That `gaps` fails on just the stores where `find` does, with generated harm to each file.
+- That two names for one file are refused, on generated mixes of spellings and links.
 - That `find` and `trace` still write the gaps when their reader has stopped.
 - That a new page is refused whichever of its four sectors were lost, with payloads that carry a
   CRC-32, a CRC-64, an XXH64 or no checksum.

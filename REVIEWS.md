@@ -1,4 +1,6 @@
 # Reviews
+The owner has decided all ten questions below. Cases 4, 6, 8, 9 and 10 are fixed, and cases 1, 2, 3,
+5 and 7 are settled as the program behaved.
 
 ## 2027-01-06, at 5a0d801
 **No bug found.** Tried on the built program:
