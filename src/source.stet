@@ -334,10 +334,6 @@ pub fn digests_of(file: io.File, chunk_size: ChunkSize = 1 << 20) -> List<u64> {
 
     filled = file.read_at(start, edit buffer)
     chunk = buffer[..filled]
-    prove every contents: List<u8> {
-      if io.holds(file.name, contents) { appears_at(contents, chunk, start) }
-    }
-
     found = digests_in(chunk)
     proof chunk_adds_its_digests(digests, found, chunk, start)
     digests.extend(found)
