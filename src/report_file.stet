@@ -47,6 +47,11 @@ pub fn save(path: Path, report: Str, flight: Flight, spared: [Path]) {
     }
   }
 
+  // A killed salvage's draft can't hold it up for long. Only a lock shows that a draft is in use.
+  claim before io.update(_, _, wait, _) {
+    wait <= 5s or last Disk.lock returned :done | :failed(:busy)
+  }
+
   // No page of any flight is ever lost to a report, whoever's file it's in.
   claim before io.update(target, _, _, _) {
     target == path and every contents: List<u8> {
