@@ -1,7 +1,9 @@
 # Notes
 
 ## Open questions about the spec
-None.
+- Should a killed salvage's draft that this user can't read, such as another user's private one,
+  block the report on a disk with no locks? Today it does, with exit code 1 and the draft's name,
+  since a salvage has to open the draft to learn that there are no locks.
 
 ## Rules that must always hold
 1. No copy of the log is ever modified, and none that a salvage was given is ever removed.
@@ -14,7 +16,8 @@ None.
    a gap unless the flight's own last page was salvaged.
 5. Whenever the salvage is killed, the index never points to a record that isn't there, and the
    store has all of its places or none.
-6. Running it again gives the same files as a salvage that was never interrupted.
+6. Running it again gives the same store and `--report` file as a salvage that was never
+   interrupted, with nothing removed by hand, whether or not the report's disk has locks.
 7. A finished salvage is never replaced by a different one. Copies that give just its pages are the
    same salvage, whatever their names, number or order, and the store keeps the places that it has.
 8. A salvage that took in any page in the old format says so.
@@ -23,7 +26,8 @@ None.
 10. Whenever the salvage is killed, the `--report` file is as it was or holds the whole report.
 11. A report is only saved for a salvage that finished, and a salvage with `--report` that exits
     with 0 has saved it.
-12. A report only replaces a file that's empty or is a report of the same flight.
+12. A report only replaces a file that's empty or is a report of the same flight. On a disk with no
+    locks, that's as of its check, so it may replace a report that another salvage has just saved.
 13. A records.pages is never replaced by one that lacks an intact page that it had, of any flight
     and at any offset, except to mend that same finished salvage.
 14. When `gaps` exits with 0, every record that's in no listed gap can be read from the store.
@@ -46,13 +50,17 @@ None.
   over a file that isn't text (it has a byte below 9) or can't be read, or to a pipe or a device.
 - The report is first written to a hidden file beside it, such as `.r.txt.0a93ef64a38202b3.saving~`.
   It's refused if that's a named copy, even by a hard link. Any other file with that name is taken
-  for a killed salvage's draft, and is removed.
+  for a killed salvage's draft, and is removed if the disk has locks.
 - If the report's file is a symbolic link, the file that it leads to is replaced. A link in the
   store's folder can't lead out of it.
-- Salvages that save to the same file at once take turns, so it ends up with the whole report of
-  one, and one of another flight is refused. The turn is a lock on the report's hidden file. If
-  that's left by a kill on a disk with no locks, the next salvage says so and waits for its removal.
-  If something that can't be removed has its name, the report isn't saved.
+- Where the disk has locks, salvages that save to the same file at once take turns, so it ends up
+  with the whole report of one, and one of another flight is refused. The turn is a lock on the
+  report's hidden file.
+- A disk counts as having no locks if a lock on that file fails, other than by being taken. The file
+  is then left alone, and the report is written to the first free name of the form
+  `.r.txt.0a93ef64a38202b3-2.saving~`. A named copy with such a name is kept, and doesn't stop it.
+- A folder, a link, a pipe or a file that can't be read may block the save if it has the hidden
+  file's name. Where there are locks, so does a file that can't be removed.
 - An interrupted salvage starts over, and until one finishes the store answers no lookups.
 - A flight with no intact page in any copy is a failure and makes no store, since its number may be
   a typo. The message names the flights that the copies do have.

@@ -109,6 +109,14 @@ are never replaced, by the report or by the hidden draft that's first written be
 report can't be saved, the salvage names FILE, prints no report and exits with 1. The store is
 finished by then, so just run it again with another FILE.
 
+Salvages that save to one FILE take turns, and a killed one's draft is removed by the next.
+
+**On a disk with no locks, such as some network shares, they may not take turns.** Nothing there can
+tell a killed salvage's draft from a running one's, so a salvage leaves it and saves its report
+anyway. FILE is never partly written, but if two salvages save to it at once, it may end up with
+either one's report, even if their flights differ. Each kill may leave a hidden file that ends in
+`.saving~`, which you can delete when no salvage is running. The store's own disk must have locks.
+
 ## How sure is it?
 **Proved**
 
@@ -157,7 +165,10 @@ The report:
   copy that you named or has an intact page of any flight, unless it changes between being checked
   and being saved. That it's never an index or places, this store's or another's, is only tested.
 - Each copy that you named is first compared with FILE's hidden draft. Finding that draft is only
-  tested. A file that has the draft's name, and that you didn't name, is still removed.
+  tested. A file that has the draft's name, and that you didn't name, may still be removed.
+- A salvage only waits without a limit for its turn at FILE if it has just found that locks work,
+  and only saves out of turn if a lock has just failed. That it tries the lock on the draft, and
+  that a rerun with no locks finishes, are only tested.
 
 **Where the proofs stop**
 - They don't cover reading your options or printing the answers. So it's only tested that a salvage
@@ -204,5 +215,7 @@ The report:
   over a finished store.
 - That a kill, a power cut or a failing disk leaves the report's FILE as it was or whole. This is
   simulated at the file operations.
+- Saving the report with no locks: real kills at each step, many kills in a row, two flights at
+  once, and a copy that has the name of a later draft. That script is skipped without `strace`.
 - Two commands at once, a log that changes during a salvage, and links that lead to the log or to
   the store's files.

@@ -4,10 +4,17 @@
 import file_details
 import fnv
 import io
+import system { OpenFile }
 import unix { FileInfo, Metadata }
 
 // How much of the file's own name the draft's includes.
 const max_name_bytes = 222
+
+// A save locks this byte of its draft, and only removes another's if it can lock that.
+const in_use_byte = 1 << 62
+
+// A lock here is in no save's way.
+const unused_byte = in_use_byte - 1
 
 // Whether saving `path` would remove the file that `other` leads to, or a hard link to it.
 pub fn would_replace(path: Path, other: Path) -> Bool {
@@ -18,20 +25,54 @@ pub fn would_replace(path: Path, other: Path) -> Bool {
     and occupant.is_same_file(file)
 }
 
-// Describes whatever has the name of this file's draft.
-fn occupant_of(path: Path) -> Metadata? {
-  target = file_details.resolve_link(path)
-  name = try target.name()
+// Whether the disk has locks, as far as the draft that's there can show.
+pub type Locks = present | absent | unknown
 
-  // The program's limits let it reach the draft only through this handle, and not by a path.
-  folder = match FileInfo.open_parent(target, :read) {
-    :ok(opened) => opened
-    :failed(reason) => fail io.error(path, reason)
+// Only a lock tells a running save's draft from a killed one's.
+pub fn locks_for(path: Path) -> Locks {
+  claim never uses files except [files.read, Disk.lock]
+  claim if succeeds and result is :present { last Disk.lock returned :done | :failed(:busy) }
+  claim if succeeds and result is :absent {
+    last Disk.lock returned :failed(reason) and reason is not :busy
   }
 
-  match FileInfo.stat(folder.entry(name_for(name.bytes)), false) {
+  (folder, name) = place_of(path) else return :unknown
+
+  // If it's there and can't be opened, the save will say why.
+  :ok(file) = Disk.open(folder.entry(name), :read, :default) else return :unknown
+  match Disk.lock(file, unused_byte, 1, :shared) {
+    :done | :failed(:busy) => :present
+    :failed(_) => :absent  // The library also takes any other failure to mean that.
+  }
+}
+
+// Until the result is dropped, no save takes this file for a killed one's draft, whatever its name.
+// Where it can't be locked, a save can't lock it either, and so leaves it alone.
+pub fn protect(path: Path) -> io.File {
+  claim never uses files except [files.read, Disk.lock]
+
+  file = io.open(path)
+  _ = Disk.lock(file.handle, in_use_byte, 1, :shared)
+  file
+}
+
+// Describes whatever has the name of this file's draft.
+fn occupant_of(path: Path) -> Metadata? {
+  (folder, name) = try place_of(path)
+  match FileInfo.stat(folder.entry(name), false) {
     :ok(occupant) => occupant
     :failed(:missing) => none
+    :failed(reason) => fail io.error(path, reason)
+  }
+}
+
+// The draft's folder, and its name there. The program's limits let it reach the draft only through
+// this handle, and not by a path.
+fn place_of(path: Path) -> (OpenFile, List<u8>)? {
+  target = file_details.resolve_link(path)
+  name = try target.name()
+  match FileInfo.open_parent(target, :read) {
+    :ok(folder) => (folder, name_for(name.bytes))
     :failed(reason) => fail io.error(path, reason)
   }
 }

@@ -9,6 +9,9 @@ import ./source
 // mark, and a store's index and places have one in their first few bytes.
 const lowest_text_byte: u8 = '\t'
 
+// How long to wait for a turn before asking again whether the disk has locks.
+const brief_wait = 1s
+
 pub data NotSaved { name: Text, obstacle: Obstacle }
 
 pub type Obstacle =
@@ -37,23 +40,18 @@ NotSaved is Shown {
 // so must their folders, since a path such as store/../a.log leads nowhere until then.
 pub fn save(path: Path, report: Str, flight: Flight, spared: [Path]) {
   // It writes nothing but that file, and only succeeds once that's safely on the disk.
-  claim never uses files except [files.read, io.update]
-  claim io.update.calls.size <= 1
-  claim if succeeds { io.update(path) returned _ }
-  claim before io.update(_, _, _, _) {
-    every other in spared {
+  claim never uses files except [files.read, write]
+  claim write.calls.size <= 1
+  claim if succeeds { write(path) returned _ }
+  claim before write(_, _, _, protected) {
+    protected == spared and every other in spared {
       io.is_same_file(path, other) returned false
         and draft.would_replace(path, other) returned false
     }
   }
 
-  // A killed salvage's draft can't hold it up for long. Only a lock shows that a draft is in use.
-  claim before io.update(_, _, wait, _) {
-    wait <= 5s or last Disk.lock returned :done | :failed(:busy)
-  }
-
   // No page of any flight is ever lost to a report, whoever's file it's in.
-  claim before io.update(target, _, _, _) {
+  claim before write(target, _, _, _) {
     target == path and every contents: List<u8> {
       if not is_missing(path) and io.holds(path.display(), contents) {
         every offset in 0..contents.size { not page.is_intact(source.window(contents, offset)) }
@@ -62,7 +60,7 @@ pub fn save(path: Path, report: Str, flight: Flight, spared: [Path]) {
   }
 
   // Nor is anything else, but for an earlier report of the same flight.
-  claim before io.update(_, _, _, _) {
+  claim before write(_, _, _, _) {
     every contents: List<u8> {
       if not is_missing(path) and io.holds(path.display(), contents) {
         is_empty_or_report(contents, flight)
@@ -82,11 +80,7 @@ pub fn save(path: Path, report: Str, flight: Flight, spared: [Path]) {
       if draft.would_replace(path, other) { fail Obstacle.draft_is_input_or_store }
     }
 
-    // Updates take turns, so this sees any report that another salvage has saved since.
-    io.update(path, had => {
-      if had is some(contents) and is_other_file(contents, flight) { fail Obstacle.not_a_report }
-      report.bytes
-    })
+    write(path, report, flight, spared)
   } catch e {
     fail NotSaved {
       name: path.display(),
@@ -96,6 +90,51 @@ pub fn save(path: Path, report: Str, flight: Flight, spared: [Path]) {
       },
     }
   }
+}
+
+// Takes turns with other salvages, unless a draft is in the way on a disk with no locks.
+fn write(path: Path, report: Str, flight: Flight, spared: [Path]) {
+  // It writes nothing but that file, once, and only succeeds once that's safely on the disk.
+  claim never uses files except [files.read, Disk.lock, io.update, io.save_with]
+  claim before io.update(target, _, _, _) { target == path and not is_written(path) }
+  claim before io.save_with(target, _, _) { target == path and not is_written(path) }
+  claim if succeeds { is_written(path) }
+
+  // A killed salvage's draft can't hold it up for long. Only a lock shows that a draft is in use.
+  claim before io.update(_, _, wait, _) {
+    wait <= 5s or last Disk.lock returned :done | :failed(:busy)
+  }
+
+  // It only goes out of turn where there are no locks, and with each spared file protected.
+  claim before io.save_with(_, _, _) {
+    last draft.locks_for(path) returned :absent
+      and every other in spared { draft.protect(other) returned _ }
+  }
+
+  loop {
+    wait = match draft.locks_for(path) {
+      :present => forever
+      :unknown => brief_wait
+      :absent => break
+    }
+
+    // Updates take turns, so this sees any report that another salvage has saved since.
+    var had_turn = false
+    io.update(path, wait: wait, f: had => {
+      had_turn = true
+      if had is some(contents) and is_other_file(contents, flight) { fail Obstacle.not_a_report }
+      report.bytes
+    }) catch io.Error(e) {
+      if e.reason is :busy and not had_turn { continue }  // A draft has appeared since.
+      fail e
+    }
+
+    return
+  }
+
+  // This save leaves that draft alone, and numbers its own. A copy may have such a name too.
+  _protected = spared.map(other => draft.protect(other))
+  io.save_with(path, add => add(report))
 }
 
 // Fails unless the file is missing, is empty, or is text that begins as the flight's report does.
@@ -136,6 +175,10 @@ fn is_other_file(start: [u8], flight: Flight) -> Bool {
 }
 
 fn heading(flight: Flight) -> Text { "flight {flight}: salvaged " }
+
+spec fn is_written(path: Path) -> Bool {
+  io.update(path) returned _ or io.save_with(path, durable: true) returned _
+}
 
 spec fn is_missing(path: Path) -> Bool { io.stat(path) returned none }
 
