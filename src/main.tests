@@ -1248,10 +1248,11 @@ test "however a store is harmed, gaps fails just as find does" (plan: Plan, harm
   })
 }
 
+const r_txt_draft = ".r.txt.0a93ef64a38202b3.saving~"
 const draft_is_spared = "its hidden draft would replace a copy of the log or a file of the store"
 
 test "a copy with the name of the report's draft isn't deleted" with scenarios {
-  (name, log) = (".r.txt.0a93ef64a38202b3.saving~", climb_page() + landing_page())
+  (name, log) = (r_txt_draft, climb_page() + landing_page())
   with_log([], () => {
     write_file(name, log)
     expect run_command("salvage {name} --flight 7 --into s --report r.txt")
@@ -1265,6 +1266,49 @@ test "a copy with the name of the report's draft isn't deleted" with scenarios {
       expect run_command("salvage {name} --flight 7 --into t --report {other}").exit_code == 0
       expect read_file_bytes(name) == log
     }
+  })
+}
+
+const short_report = "flight 7: salvaged 2 records from 1 page\nno gaps\n"
+
+fn short_flight() -> List<u8> {
+  page_of(7, 0, [(0, "takeoff"), (20, "landed 29")], is_last: true)
+}
+
+// This disk has locks. test/no_locks.sh tries one that doesn't.
+test "a killed salvage's draft is removed, and the report is saved" with scenarios {
+  (folder, drafted, before) = each(
+    (".", "flight 7: salv", none),
+    ("store", "", some("flight 7: salvaged 1 record from 1 page\nno gaps\n")),
+  )
+
+  with_log(short_flight(), () => {
+    write_file("{folder}/{r_txt_draft}", drafted)
+    if before is some(text) { write_file("{folder}/r.txt", text) }
+
+    expect run_command("{salvage_7} --report {folder}/r.txt")
+      == CommandResult { stdout: short_report }
+    expect read_file("{folder}/r.txt") == short_report
+    expect read_file("{folder}/{r_txt_draft}") is none
+  })
+}
+
+test "a killed salvage's draft doesn't let another flight's report be replaced" with scenarios {
+  other = "flight 6: salvaged 2 records from 1 page\nno gaps\n"
+  with_log(short_flight(), () => {
+    write_file(r_txt_draft, short_report)
+    write_file("r.txt", other)
+    expect run_command("{salvage_7} --report r.txt") == not_saved("r.txt", not_a_report)
+    expect read_file("r.txt") == other
+  })
+}
+
+test "a second copy with the name of the report's draft isn't deleted" with scenarios {
+  with_log(short_flight(), () => {
+    write_file(r_txt_draft, short_flight())
+    expect run_command("salvage log {r_txt_draft} --flight 7 --into s --report r.txt")
+      == not_saved("r.txt", draft_is_spared)
+    expect read_file_bytes(r_txt_draft) == short_flight()
   })
 }
 
