@@ -166,9 +166,9 @@ The report:
   and being saved. That it's never an index or places, this store's or another's, is only tested.
 - Each copy that you named is first compared with FILE's hidden draft. Finding that draft is only
   tested. A file that has the draft's name, and that you didn't name, may still be removed.
-- A salvage only waits without a limit for its turn at FILE if it has just found that locks work,
-  and only saves out of turn if a lock has just failed. That it tries the lock on the draft, and
-  that a rerun with no locks finishes, are only tested.
+- No one wait for a turn at FILE is over 5 seconds unless locks were just found to work, and a
+  salvage only saves out of turn if a lock has just failed. That it tries the lock on the draft, and
+  that a rerun with no locks stops waiting and finishes, are only tested.
 
 **Where the proofs stop**
 - They don't cover reading your options or printing the answers. So it's only tested that a salvage
