@@ -1,10 +1,5 @@
 # Notes
 
-## Open questions about the spec
-- Should a killed salvage's draft that this user can't read, such as another user's private one,
-  block the report on a disk with no locks? Today it does, with exit code 1 and the draft's name,
-  since a salvage has to open the draft to learn that there are no locks.
-
 ## Rules that must always hold
 1. No copy of the log is ever modified, and none that a salvage was given is ever removed.
 2. No record of another flight or of a torn page enters the result, however well it fits a hole.
@@ -59,8 +54,9 @@
 - A disk counts as having no locks if a lock on that file fails, other than by being taken. The file
   is then left alone, and the report is written to the first free name of the form
   `.r.txt.0a93ef64a38202b3-2.saving~`. A named copy with such a name is kept, and doesn't stop it.
-- A folder, a link, a pipe or a file that can't be read may block the save if it has the hidden
-  file's name. Where there are locks, so does a file that can't be removed.
+- A leftover draft that this user can't read blocks the report, with exit code 1 and the draft's
+  name, even on a disk with no locks. A folder, a link or a pipe with the draft's name may block it
+  too. Where there are locks, so does a file that can't be removed.
 - An interrupted salvage starts over, and until one finishes the store answers no lookups.
 - A flight with no intact page in any copy is a failure and makes no store, since its number may be
   a typo. The message names the flights that the copies do have.
