@@ -1436,3 +1436,36 @@ test "copies are refused just if two of their names lead to one file" (named: Al
     expect is_written == refusals.is_empty()
   })
 }
+
+// Records 2 and 3 belong between these two pages.
+fn armed_page() -> List<u8> { page_of(7, 0, [(0, "armed"), (20, "mode\\auto\tfix 56\n")]) }
+fn stall_page() -> List<u8> { page_of(7, 4, [(80, ""), (100, "stall 110")]) }
+
+test "records with no index are rescued into a new folder, which then answers" with scenarios {
+  expect checksums([armed_page(), stall_page()]) == ["36717e775d2e7e41", "0a54265a5a122035"]
+  hole = "missing: records 2 to 3, between 20 ms and 80 ms\n"
+  all_gaps = "{hole}ending unconfirmed: any records from 6 on, from 100 ms\n"
+  with_log([], () => {
+    write_file("old/records.pages", armed_page() + stall_page())
+    expect run_command("find old") == failure("the store holds no finished salvage")
+    expect run_command("salvage old/records.pages --flight 7 --into old")
+      == inside_store("old/records.pages")
+    expect run_command("salvage old/records.pages --flight 7 --into s")
+      == CommandResult { stdout: "flight 7: salvaged 4 records from 2 pages\n{all_gaps}" }
+
+    write_file("part.log", armed_page())
+    expect run_command("salvage part.log --flight 7 --into s")
+      == failure("the store holds a different salvage, of flight 7, so choose a new folder")
+    expect run_command("find s --from 20 --to 80")
+      == CommandResult { stdout: `1 20 mode\x5cauto\x09fix 56\x0a` + "\n4 80 \n", stderr: hole }
+
+    backward = run_command("find s --from 81 --to 80")
+    expect backward.exit_code == 2 and backward.stdout == ""
+    expect backward.stderr.contains("--from is after --to")
+
+    write_file("s/source.places", "these are not the places that were saved\n")
+    expect run_command("trace s")
+      == failure("the store's places are damaged, so run the salvage again")
+    expect run_command("gaps s") == CommandResult { stdout: all_gaps }
+  })
+}
