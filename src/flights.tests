@@ -3,7 +3,7 @@
 import codec
 import random
 import ./page { Page, Record }
-import ./recorder { Fate, Format, in_format, left_in_log }
+import ./recorder { Fate, Format, encoded, in_format, left_in_log }
 
 const highest = 4_294_967_295
 
@@ -81,8 +81,8 @@ pub fn Plan.crash(self) -> Crash {
 
     is_last = @landed and number == @pages.size - 1
     written = Page { flight: 7, first_sequence: u32(sequence), is_last, records }
-    new = in_format(format, page.encode(written) else panic("it fits"))
-    before = in_format(@leftovers, page.encode(Page { ..written, flight: 6 }) else panic("it fits"))
+    new = in_format(format, encoded(written))
+    before = in_format(@leftovers, encoded(Page { ..written, flight: 6 }))
     slots.push((number, fate, left_in_log(fate, new, before)))
     if survives { crash.intact_pages.push(new) }
     if survives and format == :flg1 { crash.old_pages += 1 }

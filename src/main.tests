@@ -8,10 +8,9 @@ import server/scenarios {
   remove_file, run_command, start_command, write_file,
 }
 import ./flights { Copies, Crash, Plan, Reread, Rereads }
-import ./page { Page }
 import ./recorder {
-  Fate, Format, erased, full_of_readings, impact_page, in_format, left_in_log, recorded, resealed,
-  torn, with_framed_reading, with_lost_sectors, with_other_payload,
+  Fate, Format, altered, erased, framed_page, full_of_readings, impact_page, in_format, left_in_log,
+  page_of, recorded, resealed, torn, torn_in_sectors,
 }
 
 const salvage_7 = "salvage log --flight 7 --into store"
@@ -83,7 +82,7 @@ test "a closing page that understates its count doesn't hide its other records" 
 
 test "a page that lost a sector is a gap, though its payloads have their own CRCs" with scenarios {
   (new, before) = (full_of_readings(7, "boot000066"), full_of_readings(6, "boot000066"))
-  with_log(with_lost_sectors(new, before, [1]) + impact_page("impact 239"), () => {
+  with_log(torn_in_sectors(new, before, [1]) + impact_page("impact 239"), () => {
     gap = "missing: records 0 to 125, between 0 ms and 126 ms\n"
     expect run_command(salvage_7) == CommandResult {
       stdout: "flight 7: salvaged 2 records from 1 page\nleft out: 2,048 bytes torn or blank\n{gap}",
@@ -94,17 +93,12 @@ test "a page that lost a sector is a gap, though its payloads have their own CRC
   })
 }
 
-fn lone_record(flight: Flight, sequence: u32, payload: Str, is_last: Bool = false) -> List<u8> {
-  records = [Record { time: 10 * sequence, payload: payload.bytes }]
-  page.encode(Page { flight, first_sequence: sequence, is_last, records }) else panic("it fits")
-}
-
 // These were worked out by another program.
 fn checksums(pages: [List<u8>]) -> List<Text> { pages.map(bytes => codec.hex(bytes[2040..])) }
 
 test "another flight's old page brings no warning" with scenarios {
   pages: List<List<u8>> = [
-    in_format(:flg1, lone_record(6, 0, "leftover 57", is_last: true)),
+    in_format(:flg1, page_of(6, 0, [(0, "leftover 57")], is_last: true)),
     full_of_readings(7, "boot000066"),
     impact_page("impact 239"),
   ]
@@ -122,7 +116,7 @@ test "an old page that may be torn is salvaged, and only the salvage warns" with
   before = in_format(:flg1, full_of_readings(6, "boot000033"))
   closing = in_format(:flg1, impact_page("impact 167"))
   expect checksums([new, closing]) == ["16147d1032226c51", "5948101e47110b6c"]
-  with_log(concat([with_lost_sectors(new, before, [1]), closing, closing]), () => {
+  with_log(concat([torn_in_sectors(new, before, [1]), closing, closing]), () => {
     report = """
       flight 7: salvaged 128 records from 2 pages
       left out: 1 repeated page
@@ -142,10 +136,10 @@ test "an old page that may be torn is salvaged, and only the salvage warns" with
 
 test "a flight may mix formats, but a page can't have the other's checksum" with scenarios {
   pages: List<List<u8>> = [
-    in_format(:flg1, lone_record(7, 0, "armed 960")),
-    resealed(lone_record(7, 1, "climb 473"), :flg1),
-    resealed(in_format(:flg1, lone_record(7, 2, "hover 235")), :flg2),
-    lone_record(7, 3, "landed 185", is_last: true),
+    in_format(:flg1, page_of(7, 0, [(0, "armed 960")])),
+    resealed(page_of(7, 1, [(10, "climb 473")]), :flg1),
+    resealed(in_format(:flg1, page_of(7, 2, [(20, "hover 235")])), :flg2),
+    page_of(7, 3, [(30, "landed 185")], is_last: true),
   ]
 
   expect checksums(pages)
@@ -192,7 +186,7 @@ test "a salvage that's refused makes no store" with scenarios {
 }
 
 test "pages that differ only in a payload contradict each other" with scenarios {
-  with_log(concat([recorded(7, 0), recorded(7, 1), with_other_payload(7, 1)]), () => {
+  with_log(concat([recorded(7, 0), recorded(7, 1), altered(7, 1)]), () => {
     expect run_command(salvage_7) == contradiction("2 (log at byte 2048)", "2 (log at byte 4096)")
     expect read_file_bytes("store/records.pages") is none
   })
@@ -203,7 +197,7 @@ test "a salvage isn't replaced by one that differs only in a payload" with scena
     expect run_command(salvage_7).exit_code == 0
     finished = store_files("store")
 
-    write_file("log", concat([recorded(7, 0), with_other_payload(7, 1)]))
+    write_file("log", concat([recorded(7, 0), altered(7, 1)]))
     expect run_command(salvage_7)
       == failure("the store holds a different salvage, of flight 7, so choose a new folder")
     expect store_files("store") == finished
@@ -211,7 +205,7 @@ test "a salvage isn't replaced by one that differs only in a payload" with scena
 }
 
 test "different pages with the same checksum contradict each other" with scenarios {
-  (low, high) = (with_framed_reading("12m"), with_framed_reading("99m"))
+  (low, high) = (framed_page("12m"), framed_page("99m"))
   expect low[2040..] == high[2040..]
   with_log(low + high, () => {
     expect run_command(salvage_7) == contradiction("0 (log at byte 0)", "0 (log at byte 2048)")
@@ -219,11 +213,11 @@ test "different pages with the same checksum contradict each other" with scenari
 }
 
 test "a salvage isn't replaced by a different one with the same checksums" with scenarios {
-  with_log(with_framed_reading("12m"), () => {
+  with_log(framed_page("12m"), () => {
     expect run_command(salvage_7).exit_code == 0
     finished = store_files("store")
 
-    write_file("log", with_framed_reading("99m"))
+    write_file("log", framed_page("99m"))
     expect run_command(salvage_7)
       == failure("the store holds a different salvage, of flight 7, so choose a new folder")
     expect store_files("store") == finished
@@ -312,15 +306,6 @@ test "the report says what each of two samples gave, in the order named" with sc
       stderr: "missing: records 128 to 159, between 2540 ms and 3200 ms\n",
     }
   })
-}
-
-fn page_of(flight: Flight, first: u32, records: [(Time, Str)], is_last: Bool = false) -> List<u8> {
-  page.encode(Page {
-    flight,
-    first_sequence: first,
-    is_last,
-    records: records.map(((time, payload)) => Record { time, payload: payload.bytes }),
-  }) else panic("it fits")
 }
 
 fn takeoff_page() -> List<u8> { page_of(7, 0, [(0, "armed"), (40, "climb 92")]) }
@@ -924,7 +909,7 @@ test "copies are the same salvage only if they give just the store's pages" with
     finished = store_files("store")
 
     write_file("more", recorded(7, 2))
-    write_file("other", with_other_payload(7, 1))
+    write_file("other", altered(7, 1))
     for names in ["a", "a b more", "a other"] {
       expect run_command("salvage {names} --flight 7 --into store")
         == failure("the store holds a different salvage, of flight 7, so choose a new folder")

@@ -1,11 +1,9 @@
 import random
 import xxh
-import ./recorder { Format, in_format, resealed, with_lost_sectors }
+import ./recorder { Format, encoded, in_format, page_of, resealed, torn_in_sectors }
 
 fn full_page(flight: Flight, format: Format) -> List<u8> {
-  records = [Record { time: 5, payload: List.filled(2019, u8(flight)) }]
-  full = Page { flight, first_sequence: 0, is_last: false, records }
-  in_format(format, encode(full) else panic("it fits"))
+  in_format(format, page_of(flight, 0, [(5, List.filled(2019, u8(flight)))]))
 }
 
 fn two_records() -> Page {
@@ -85,7 +83,7 @@ fn page_of_readings(flight: Flight, framing: Framing, length: ReadingSize, seed:
     Record { time: u32(i), payload: framing.of(reading) }
   })
 
-  encode(Page { flight, first_sequence: 0, is_last: false, records }) else panic("it fits")
+  encoded(Page { flight, first_sequence: 0, is_last: false, records })
 }
 
 fn sets_of_sectors() -> List<List<Int>> {
@@ -102,7 +100,7 @@ test "a page that lost any of its sectors is refused, whatever checksums its pay
     leftover = page_of_readings(6, framing, length, seed)
     for before in [leftover, List.filled(size, u8(0)), List.filled(size, u8(0xff))] {
       for lost in sets_of_sectors() {
-        torn = with_lost_sectors(written, before, lost)
+        torn = torn_in_sectors(written, before, lost)
         if torn != written and torn != before { expect decode(torn) is none }
       }
     }
@@ -116,7 +114,7 @@ test "a new page that's torn over an old one never passes for the new flight's" 
   written = page_of_readings(7, :crc64, length, seed)
   before = in_format(:flg1, page_of_readings(6, :crc64, length, seed))
   for lost in sets_of_sectors() {
-    torn = with_lost_sectors(written, before, lost)
+    torn = torn_in_sectors(written, before, lost)
 
     // With its first and last sectors lost, it's flight 6's old page, whose checksum may pass.
     if torn != written and decode(torn) is some(found) {
@@ -148,7 +146,7 @@ table Malformed       | at: Int | byte: u8 {
 
 test "a right checksum doesn't excuse a page that breaks the format" {
   (malformed, format) = (each(Malformed.all), each(Format.all))
-  var bytes = in_format(format, encode(two_records()) else panic("it fits"))
+  var bytes = in_format(format, encoded(two_records()))
   bytes[malformed.at] = malformed.byte
   expect decode(resealed(bytes, format)) is none
 }

@@ -2,35 +2,47 @@
 // flight's page fits a later flight's hole perfectly.
 import crc
 import xxh
-import ./page { Flight, Page, Record }
+import ./page { Flight, Page, Record, Time }
+
+pub fn encoded(written: Page) -> List<u8> { page.encode(written) else panic("its records fit") }
+
+// A page in the new format that begins with record `first`. Each record is a time and a payload.
+pub fn page_of(
+  flight: Flight,
+  first: u32,
+  records: [(Time, [u8])],
+  is_last: Bool = false,
+) -> List<u8> {
+  encoded(Page {
+    flight,
+    first_sequence: first,
+    is_last,
+    records: records.map(((time, payload)) => Record { time, payload }),
+  })
+}
 
 // Page n has records 2n and 2n + 1, at 10n and 10n + 10 ms, so neighboring pages share a time.
 pub fn recorded(flight: Flight, number: Int, is_last: Bool = false) -> List<u8> {
-  records = List.filled_by(2, i => Record {
-    time: u32(10 * (number + i)),
-    payload: "f{flight}r{2 * number + i}".bytes,
-  })
-
-  page.encode(Page { flight, first_sequence: u32(2 * number), is_last, records })
-    else panic("two short records fit")
+  (first, time) = (u32(2 * number), u32(10 * number))
+  (earlier, later) = ("f{flight}r{first}", "f{flight}r{first + 1}")
+  page_of(flight, first, [(time, earlier), (time + 10, later)], is_last)
 }
 
 // An intact page that differs from `recorded(flight, number)` in one byte of a payload, and so in
 // its checksum, but in nothing else.
-pub fn with_other_payload(flight: Flight, number: Int) -> List<u8> {
+pub fn altered(flight: Flight, number: Int) -> List<u8> {
   var other = page.decode(recorded(flight, number)) else panic("it's intact")
   other.records[1].payload[0] = 'g'
-  page.encode(other) else panic("it's no longer than it was")
+  encoded(other)
 }
 
-fn framed(reading: [u8]) -> List<u8> { concat([reading, crc.crc64(0, reading).le_bytes()]) }
+// Follows a reading with its own CRC-64, as a sensor might.
+pub fn framed(reading: [u8]) -> List<u8> { concat([reading, crc.crc64(0, reading).le_bytes()]) }
 
-// Flight 7's first page, whose one payload ends with its own CRC-64, as a sensor's frame might.
-// It's in the old format, whose checksum is then the same for all readings of one size.
-pub fn with_framed_reading(reading: [u8]) -> List<u8> {
-  records = [Record { time: 0, payload: framed(reading) }]
-  first = Page { flight: 7, first_sequence: 0, is_last: true, records }
-  in_format(:flg1, page.encode(first) else panic("it fits"))
+// Flight 7's only page, with one framed reading. It's in the old format, whose checksum is then the
+// same for all readings of one size.
+pub fn framed_page(reading: [u8]) -> List<u8> {
+  in_format(:flg1, page_of(7, 0, [(0, framed(reading))], is_last: true))
 }
 
 // A page of 126 records of 16 bytes, so that a sector holds 32 of them. Each after the first has a
@@ -41,7 +53,7 @@ pub fn full_of_readings(flight: Flight, first_payload: Str) -> List<u8> {
     payload: if i == 0 { first_payload.bytes } else { frames[32 * (7 - flight) + i % 32] },
   })
 
-  page.encode(Page { flight, first_sequence: 0, is_last: false, records }) else panic("it fits")
+  encoded(Page { flight, first_sequence: 0, is_last: false, records })
 }
 
 // The 64 readings that are ASCII, along with their CRC-64.
@@ -54,29 +66,19 @@ fn ascii_frames() -> List<List<u8>> {
 
 // The page that follows `full_of_readings` in flight 7, and closes it.
 pub fn impact_page(last_payload: Str) -> List<u8> {
-  records = [
-    Record { time: 126, payload: "motor 2 stalled".bytes },
-    Record { time: 127, payload: last_payload.bytes },
-  ]
-
-  page.encode(Page { flight: 7, first_sequence: 126, is_last: true, records }) else panic("it fits")
+  page_of(7, 126, [(126, "motor 2 stalled"), (127, last_payload)], is_last: true)
 }
 
 // Flight 7's records 0 and 2, on a page each. Side by side, their payloads make an intact page of
 // `flight`, from the middle of the first to the middle of the second.
-pub fn with_page_across(flight: Flight) -> (List<u8>, List<u8>) {
-  header = with_one_payload(flight, 9, List.filled(2019, u8(0)))[..21]
-  first = with_one_payload(7, 0, List.filled(1003, u8(0)) + header)
-  var second = with_one_payload(7, 2, List.filled(2019, u8(0)))
+pub fn straddled_pages(flight: Flight) -> (List<u8>, List<u8>) {
+  filling = List.filled(2019, u8(0))
+  header = page_of(flight, 9, [(0, filling)])[..21]
+  first = page_of(7, 0, [(0, filling[..1003] + header)])
+  var second = page_of(7, 2, [(0, filling)])
   across = resealed(first[1024..] + second[..1024])
   second.store_le64(1016, page.stored_checksum(across))
   (first, resealed(second))
-}
-
-pub fn with_one_payload(flight: Flight, sequence: u32, payload: [u8]) -> List<u8> {
-  records = [Record { time: 0, payload }]
-  page.encode(Page { flight, first_sequence: sequence, is_last: false, records })
-    else panic("it fits")
 }
 
 pub table Format | digit: u8 {
@@ -107,7 +109,7 @@ pub fn torn(new: [u8], before: [u8], written: Int) -> List<u8> {
 }
 
 // What's left when some of a write's four sectors never reach the disk.
-pub fn with_lost_sectors(new: [u8], before: [u8], lost: [Int]) -> List<u8> {
+pub fn torn_in_sectors(new: [u8], before: [u8], lost: [Int]) -> List<u8> {
   List.filled_by(page.size, at => if lost.has(at / 512) { before[at] } else { new[at] })
 }
 

@@ -1,10 +1,8 @@
 import codec
-import crc
 import system { FakeDisk }
 import ./places { Place }
 import ./recorder {
-  Fate, Format, in_format, left_in_log, recorded, torn, with_one_payload, with_other_payload,
-  with_page_across,
+  Fate, Format, altered, framed, in_format, left_in_log, page_of, recorded, straddled_pages, torn,
 }
 
 with Fs, Disk, FileInfo, FileControl = FakeDisk.new()
@@ -70,12 +68,8 @@ test "a finished salvage is only replaced by the same one" {
 }
 
 test "a page that changed after the survey isn't saved" {
-  changed = each(
-    recorded(6, 0),
-    recorded(7, 1),
-    torn(recorded(7, 0), recorded(6, 0), 15),
-    with_other_payload(7, 0),
-  )
+  changed =
+    each(recorded(6, 0), recorded(7, 1), torn(recorded(7, 0), recorded(6, 0), 15), altered(7, 0))
 
   expect save_page(index_of(7, [0]), changed) fails StoreError.log_changed
   expect Store.open("store") fails StoreError.unfinished
@@ -89,7 +83,7 @@ test "damaged records are never returned, and the same salvage mends them" {
     recorded(6, 1),
     recorded(7, 0),
     torn(recorded(7, 1), recorded(6, 1), 15),
-    with_other_payload(7, 1),
+    altered(7, 1),
   )
 
   io.save("store/records.pages", recorded(7, 0) + second)
@@ -141,9 +135,7 @@ test "a store from before digests still answers, and the same salvage adds them"
   io.save("store/time.index", codec.from_hex(older_index) else panic("it's hex"))
   first = in_format(:flg1, recorded(7, 0))
   expect payloads_from(first + in_format(:flg1, recorded(7, 2))) == "f7r0 f7r1 f7r4 f7r5"
-  expect payloads_from(
-    first + in_format(:flg1, with_other_payload(7, 2))
-  ) fails StoreError.damaged_records
+  expect payloads_from(first + in_format(:flg1, altered(7, 2))) fails StoreError.damaged_records
   expect save_pages(7, [0, 1], :flg1) fails StoreError.holds_another_salvage(7)
   expect save_pages(7, [0, 2, 3], :flg1) fails StoreError.holds_another_salvage(7)
   expect save_pages(7, [0, 2], :flg2) fails StoreError.holds_another_salvage(7)
@@ -226,11 +218,10 @@ type Readings = List<(u8, u8)> where it.size <= 20
 
 // A page with a reading somewhere in its payload. If the reading is followed by its own CRC-64, an
 // old page's checksum doesn't depend on it.
-fn page_with(padding: Padding, reading: [u8], is_framed: Bool) -> List<u8> {
-  var payload = List.filled(padding, u8('.')) + reading
-  if is_framed { payload.put_le64(crc.crc64(0, reading)) }
-  records = [Record { time: 0, payload }]
-  page.encode(Page { flight: 7, first_sequence: 0, is_last: false, records }) else panic("it fits")
+fn padded_page(padding: Padding, reading: [u8], is_framed: Bool) -> List<u8> {
+  var payload = List.filled(padding, u8('.'))
+  if is_framed { payload.extend(framed(reading)) } else { payload.extend(reading) }
+  page_of(7, 0, [(0, payload)])
 }
 
 test "one page passes for another only if all their bytes are the same" (
@@ -238,8 +229,8 @@ test "one page passes for another only if all their bytes are the same" (
   readings: Readings,
   is_framed: Bool,
 ) {
-  mine = in_format(each(Format.all), page_with(padding, readings.map(pair => pair.0), is_framed))
-  other = in_format(each(Format.all), page_with(padding, readings.map(pair => pair.1), is_framed))
+  mine = in_format(each(Format.all), padded_page(padding, readings.map(pair => pair.0), is_framed))
+  other = in_format(each(Format.all), padded_page(padding, readings.map(pair => pair.1), is_framed))
   salvaged = Index.of(7, [entry_of(mine)])
   save_page(salvaged, mine)
 
@@ -264,7 +255,7 @@ fn records_file_of(remains: Remains) -> List<u8> {
       :same => recorded(7, number)
       :other_flight => recorded(6, number)
       :other_format => in_format(:flg1, recorded(7, number))
-      :other_payload => with_other_payload(7, number)
+      :other_payload => altered(7, number)
     }
 
     left_in_log(fate, written, recorded(5, number))
@@ -302,12 +293,12 @@ test "records with no index are replaced just if no intact page is lost" (remain
 
 // A salvage that's killed just before its index leaves such a page, though no copy had it.
 test "a page across two others is only lost if they're no longer side by side" {
-  (first, last) = with_page_across(each(6, 7))
+  (first, last) = straddled_pages(each(6, 7))
   expect intact_pages_in(first + last).size == 3
   pages = each<List<List<u8>>>(
     [first, last],
-    [first, last, with_one_payload(7, 3, "after")],
-    [first, with_one_payload(7, 1, "between"), last],
+    [first, last, page_of(7, 3, [(0, "after")])],
+    [first, page_of(7, 1, [(0, "between")]), last],
   )
 
   expect_no_page_lost(first + last, pages)
