@@ -1,8 +1,4 @@
-// A page whose records are 10 ms apart, so that record n is at 10 * n.
-fn entry(first_sequence: u32, count: u16, is_last: Bool = false) -> Entry {
-  last_time = 10 * (first_sequence + count - 1)
-  Entry { first_sequence, count, first_time: 10 * first_sequence, last_time, is_last, checksum: 0 }
-}
+import ./index { entry }
 
 fn gaps_of(entries: [Entry]) -> Gaps { Gaps.of(Index.of(7, entries)) }
 

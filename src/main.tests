@@ -8,6 +8,7 @@ import server/scenarios {
   remove_file, run_command, start_command, write_file,
 }
 import ./flights { Copies, Crash, Plan, Reread, Rereads }
+import ./harm { Harm }
 import ./recorder {
   Fate, Format, altered, erased, framed_page, full_of_readings, impact_page, in_format, left_in_log,
   page_of, recorded, resealed, torn, torn_in_sectors,
@@ -1192,37 +1193,14 @@ test "gaps doesn't vouch for records that are gone, cut short or changed" with s
   })
 }
 
-table StoreFile | path: Str {
-  records       | "store/records.pages"
-  index         | "store/time.index"
-  places        | "store/source.places"
-}
-
-type Harm = removed | made_folder | lengthened | cut_at(u16) | flipped_at(u16)
-
-fn do_harm(harm: Harm, path: Str) {
-  var contents = read_file_bytes(path) else panic("it was saved")
-  remove_file(path)
-  match harm {
-    :removed => {}
-    :made_folder => write_file("{path}/inner", "")
-    :lengthened => write_file(path, contents + erased())
-    :cut_at(at) => write_file(path, contents[..Int(at) % contents.size])
-    :flipped_at(at) => {
-      contents[Int(at) % contents.size] ^= 1
-      write_file(path, contents)
-    }
-  }
-}
-
 test "however a store is harmed, gaps fails just as find does" (plan: Plan, harm: Harm)
     with scenarios {
-  (crash, file) = (plan.crash(), each(StoreFile.all))
+  (crash, file) = (plan.crash(), each("records.pages", "time.index", "source.places"))
   if crash.survivors.is_empty() { return }
   with_log(crash.log, () => {
     expect run_command(salvage_7).exit_code == 0
     listed = run_command("gaps store")
-    do_harm(harm, file.path)
+    main_host().run_function(() => harm.apply_to("store/{file}"))
 
     found = run_command("find store")
     if found.exit_code == 0 {

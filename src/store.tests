@@ -1,5 +1,6 @@
 import codec
 import system { FakeDisk }
+import ./harm { Harm }
 import ./places { Place }
 import ./recorder {
   Fate, Format, altered, framed, in_format, left_in_log, page_of, recorded, straddled_pages, torn,
@@ -94,24 +95,14 @@ test "damaged records are never returned, and the same salvage mends them" {
   expect payloads() == "f7r0 f7r1 f7r2 f7r3"
 }
 
-type Offset = Int where 0 <= it < 2 * 2048
-type Loss = removed | renamed | cut_at(Offset) | flipped_at(Offset)
+// The harms that take records away, and don't put a folder in the file's place.
+type Loss = Harm where it is not :lengthened | :made_folder
 
 test "however records are lost, they're called damaged, and the same salvage mends them" (
   loss: Loss,
 ) {
   save_pages(7, [0, 1])
-  var contents = io.read("store/records.pages")
-  match loss {
-    :removed => io.remove("store/records.pages")
-    :renamed => io.rename("store/records.pages", "store/records.bak")
-    :cut_at(at) => io.save("store/records.pages", contents[..at])
-    :flipped_at(at) => {
-      contents[at] ^= 1
-      io.save("store/records.pages", contents)
-    }
-  }
-
+  loss.apply_to("store/records.pages")
   expect payloads() fails StoreError.damaged_records
   save_pages(7, [0, 1])
   expect payloads() == "f7r0 f7r1 f7r2 f7r3"
