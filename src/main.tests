@@ -38,6 +38,8 @@ const damaged_gaps = """
 
   """
 
+fn with_no_files(scene: fn()) { scenarios.run(main, autostart: false, scene) }
+
 fn with_log(log: [u8], scene: fn()) {
   scenarios.run(main, autostart: false, files: [("log", log)], scene)
 }
@@ -273,7 +275,7 @@ test "only one of the copies needs a page of the flight" with scenarios {
 }
 
 test "the report says what each of two samples gave, in the order named" with scenarios {
-  with_log([], () => {
+  with_no_files(() => {
     made = CommandResult { stdout: "flight 7 crashed, and 1,376 of its records are intact\n" }
     expect run_command("sample --out a.log") == made
     expect run_command("sample --out b.log --seed 4") == made
@@ -376,7 +378,7 @@ test "a copy's counts have commas, and its name is escaped" with scenarios {
 test "copies that contradict each other are refused, with both pages' places" with scenarios {
   hover = page_of(7, 2, [(50, "hover 108")])
   expect checksums([hover]) == ["5a7169061b614336"]
-  with_log([], () => {
+  with_no_files(() => {
     write_file("b.log", takeoff_page() + cruise_page())
     write_file("a.log", concat(["xyz", takeoff_page(), hover]))
     expect run_command("salvage b.log a.log --flight 7 --into store")
@@ -439,7 +441,7 @@ test "gaps and find answer from the store alone" with scenarios {
 }
 
 test "a store with no index answers nothing" with scenarios {
-  with_log([], () => {
+  with_no_files(() => {
     expect run_command("gaps store") == failure("the store holds no finished salvage")
     write_file("store/records.pages", recorded(7, 0))
     expect run_command("find store") == failure("the store holds no finished salvage")
@@ -571,7 +573,7 @@ test "pages of any shape go from the log through to find" (plan: Plan) with scen
 
 // Salvages the copies, and compares the report, the store and its trace with the model.
 fn expect_salvage_of_copies(copies: Copies, periods: [(Int, Int)]) {
-  with_log([], () => {
+  with_no_files(() => {
     for (name, crash) in copies.named { write_file(name, crash.log) }
     (names, whole) = (copies.named.map(named => named.0), copies.whole)
     salvaged = run_command("salvage {names.join(" ")} --flight 7 --into store")
@@ -662,24 +664,36 @@ fn store_files(folder: Str) -> List<(Text, List<u8>)> {
   })
 }
 
-// What the folder held before the salvage that's interrupted.
-type Before = nothing | same_salvage | some_of_its_records
+// What a store's folder holds before a salvage. Any store there is from an earlier salvage of the
+// same pages.
+type Earlier = nothing | finished | unfinished | no_places | damaged_places | one_stray_page
+
+// `log` names the earlier salvage's copy. For `:one_stray_page`, it must have flight 7's page 3.
+fn Earlier.leave_in(self, folder: Str, log: Str) {
+  if self is not :nothing | :one_stray_page {
+    expect run_command("salvage {log} --flight 7 --into {folder}").exit_code == 0
+  }
+
+  match self {
+    :nothing | :finished => {}
+    :unfinished => remove_file("{folder}/time.index")
+    :no_places => remove_file("{folder}/source.places")
+    :damaged_places => write_file("{folder}/source.places", erased())
+    :one_stray_page => write_file("{folder}/records.pages", erased() + recorded(7, 3))
+  }
+}
 
 test "the index never points to a missing record, and a rerun gives the same files" with scenarios {
-  before = each(Before.all)
+  earlier = each<Earlier>(:nothing, :finished, :one_stray_page)
   with_log(damaged_log(), () => {
     expect run_command("salvage log --flight 7 --into reference").exit_code == 0
     whole = run_command("find reference")
-    match before {
-      :nothing => {}
-      :same_salvage => expect run_command(salvage_7).exit_code == 0
-      :some_of_its_records => write_file("store/records.pages", erased() + recorded(7, 3))
-    }
+    earlier.leave_in("store", "log")
 
     interrupted = simulate(() => run_command(salvage_7))
 
     has_index = read_file_bytes("store/time.index") is not none
-    if interrupted.exit_code == 0 or before == :same_salvage { expect has_index }
+    if interrupted.exit_code == 0 or earlier == :finished { expect has_index }
     expect run_command("find store")
       == if has_index { whole } else { failure("the store holds no finished salvage") }
 
@@ -689,31 +703,17 @@ test "the index never points to a missing record, and a rerun gives the same fil
   })
 }
 
-// What the folder held of another copy's salvage, which had the same pages.
-type Earlier = nothing | finished | unfinished | without_places | with_damaged_places
-
-fn leave_in(folder: Str, earlier: Earlier) {
-  if earlier == :nothing { return }
-  expect run_command("salvage joined --flight 7 --into {folder}").exit_code == 0
-  match earlier {
-    :nothing | :finished => {}
-    :unfinished => remove_file("{folder}/time.index")
-    :without_places => remove_file("{folder}/source.places")
-    :with_damaged_places => write_file("{folder}/source.places", erased())
-  }
-}
-
 test "whatever fails, the store has all of its places or none" with scenarios {
   earlier = each(Earlier.all)
   (a, b) = (recorded(7, 0) + recorded(7, 1), recorded(7, 1) + recorded(7, 3))
   with_copies(a, b, () => {
     write_file("joined", a + b)
-    leave_in("reference", earlier)
+    earlier.leave_in("reference", "joined")
     expect run_command("salvage a b --flight 7 --into reference").exit_code == 0
     whole = run_command("trace reference")
     expect whole.stdout.contains("joined") == (earlier == :finished)
 
-    leave_in("store", earlier)
+    earlier.leave_in("store", "joined")
     before = run_command("trace store")
     interrupted = simulate(() => run_command(salvage_both))
 
@@ -741,10 +741,10 @@ test "two commands at once act as if one ran after the other" with scenarios {
 
 test "a salvage of other copies, or a trace, acts as if it ran before or after" with scenarios {
   other = each("salvage b a --flight 7 --into store", "trace store")
-  earlier = each(Earlier.nothing, Earlier.without_places)
+  earlier = each<Earlier>(:nothing, :no_places)
   with_copies(recorded(7, 0), recorded(7, 0), () => {
     write_file("joined", recorded(7, 0))
-    leave_in("store", earlier)
+    earlier.leave_in("store", "joined")
     check_concurrent(salvage_both, other, reads: lookups)
   })
 }
@@ -771,7 +771,7 @@ test "a log that's replaced during the salvage puts no wrong record in the store
 }
 
 test "a salvage finds as many records as a sample says are intact" (seed: Int) with scenarios {
-  with_log([], () => {
+  with_no_files(() => {
     intact = run_command("sample --out made --pages 24 --seed {seed}").stdout.split(' ').get(4)
     expect run_command("salvage made --flight 7 --into store").exit_code == 0
     found = run_command("find store").stdout.lines().map(line => Text(line))
@@ -793,7 +793,7 @@ const sample_report = """
   """
 
 test "a sample has only new pages, and the damage that its seed always gave" with scenarios {
-  with_log([], () => {
+  with_no_files(() => {
     expect run_command("sample --out made")
       == CommandResult { stdout: "flight 7 crashed, and 1,376 of its records are intact\n" }
     expect read_file_bytes("made") is some(made) and not made.contains("FLG1")
@@ -938,7 +938,7 @@ fn not_saved(name: Str, reason: Str) -> CommandResult {
 }
 
 test "the report of two samples replaces an earlier one, if the salvage finishes" with scenarios {
-  with_log([], () => {
+  with_no_files(() => {
     write_file("report.txt", earlier_report)
     expect run_command("sample --out a.log").exit_code == 0
     expect run_command("sample --out b.log --seed 4").exit_code == 0
@@ -970,7 +970,7 @@ test "the report of two samples replaces an earlier one, if the salvage finishes
 }
 
 test "the report may go in the store's new folder, and changes nothing else there" with scenarios {
-  with_log([], () => {
+  with_no_files(() => {
     expect run_command("sample --out a.log").exit_code == 0
     plain = run_command("salvage a.log --flight 7 --into plain")
     expect plain == CommandResult { stdout: sample_report }
@@ -1151,7 +1151,7 @@ test "a store that has lost its index keeps its records, which can be salvaged" 
 }
 
 test "a page at an odd offset of the records is kept, until a copy has it" with scenarios {
-  with_log([], () => {
+  with_no_files(() => {
     write_file("a.log", climb_page())
     write_file("b.log", climb_page() + landing_page())
     write_file("s/records.pages", concat(["xyz", landing_page()]))
@@ -1216,7 +1216,7 @@ const draft_is_spared = "its hidden draft would replace a copy of the log or a f
 
 test "a copy with the name of the report's draft isn't deleted" with scenarios {
   (name, log) = (r_txt_draft, climb_page() + landing_page())
-  with_log([], () => {
+  with_no_files(() => {
     write_file(name, log)
     expect run_command("salvage {name} --flight 7 --into s --report r.txt")
       == not_saved("r.txt", draft_is_spared)
@@ -1349,7 +1349,7 @@ test "no copy is lost where a draft's name cuts the report's short" with scenari
 }
 
 test "one file doesn't pass for two copies" with scenarios {
-  with_log([], () => {
+  with_no_files(() => {
     for name in ["a.log", "b.log"] { write_file(name, climb_page() + landing_page()) }
     expect run_command("salvage a.log b.log ./a.log --flight 7 --into s")
       == failure("a.log and ./a.log are the same file")
@@ -1408,7 +1408,7 @@ test "records with no index are rescued into a new folder, which then answers" w
   expect checksums([armed_page(), stall_page()]) == ["36717e775d2e7e41", "0a54265a5a122035"]
   hole = "missing: records 2 to 3, between 20 ms and 80 ms\n"
   all_gaps = "{hole}ending unconfirmed: any records from 6 on, from 100 ms\n"
-  with_log([], () => {
+  with_no_files(() => {
     write_file("old/records.pages", armed_page() + stall_page())
     expect run_command("find old") == failure("the store holds no finished salvage")
     expect run_command("salvage old/records.pages --flight 7 --into old")
