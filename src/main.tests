@@ -13,6 +13,11 @@ import ./recorder {
   Fate, Format, altered, erased, framed_page, full_of_readings, impact_page, in_format, left_in_log,
   page_of, recorded, resealed, torn, torn_in_sectors,
 }
+import ./scenes/messages {
+  contradiction, damaged_index, damaged_places, damaged_records, different_salvage, draft_is_spared,
+  failure, inside_store, is_spared, missing_file, no_places, not_a_report, not_saved, not_text,
+  only_flights_6_and_7, recorder_warning, same_file, unfinished_store, would_lose_pages,
+}
 
 const salvage_7 = "salvage log --flight 7 --into store"
 
@@ -42,14 +47,6 @@ fn with_no_files(scene: fn()) { scenarios.run(main, autostart: false, scene) }
 
 fn with_log(log: [u8], scene: fn()) {
   scenarios.run(main, autostart: false, files: [("log", log)], scene)
-}
-
-fn failure(message: Str) -> CommandResult {
-  CommandResult { exit_code: 1, stderr: "flightlog: {message}\n" }
-}
-
-fn contradiction(earlier: Str, later: Str) -> CommandResult {
-  failure("the pages that begin with records {earlier} and {later} contradict each other")
 }
 
 test "a salvage keeps the flight's intact pages, and reports the rest" with scenarios {
@@ -173,10 +170,8 @@ test "a warning counts old pages as the report's other lines do" with scenarios 
 
 test "a salvage that's refused makes no store" with scenarios {
   with_log(damaged_log(), () => {
-    expect run_command("salvage log --flight 8 --into store")
-      == failure("the log has no intact page of that flight, only of [6, 7]")
-    expect run_command("salvage absent --flight 7 --into store")
-      == failure("\"absent\": no such file or folder")
+    expect run_command("salvage log --flight 8 --into store") == only_flights_6_and_7
+    expect run_command("salvage absent --flight 7 --into store") == missing_file("absent")
     expect run_command("salvage log --flight 4294967296 --into store").exit_code == 2
 
     write_file("log", "")
@@ -201,8 +196,7 @@ test "a salvage isn't replaced by one that differs only in a payload" with scena
     finished = store_files("store")
 
     write_file("log", concat([recorded(7, 0), altered(7, 1)]))
-    expect run_command(salvage_7)
-      == failure("the store holds a different salvage, of flight 7, so choose a new folder")
+    expect run_command(salvage_7) == different_salvage
     expect store_files("store") == finished
   })
 }
@@ -221,14 +215,9 @@ test "a salvage isn't replaced by a different one with the same checksums" with 
     finished = store_files("store")
 
     write_file("log", framed_page("99m"))
-    expect run_command(salvage_7)
-      == failure("the store holds a different salvage, of flight 7, so choose a new folder")
+    expect run_command(salvage_7) == different_salvage
     expect store_files("store") == finished
   })
-}
-
-fn inside_store(name: Str) -> CommandResult {
-  failure("\"{name}\": the log is inside the store's folder, so choose another folder")
 }
 
 test "a log that has the name of a store's file isn't overwritten" with scenarios {
@@ -258,8 +247,7 @@ test "copies fill each other's holes, in either order" with scenarios {
 
 test "only one of the copies needs a page of the flight" with scenarios {
   with_copies(recorded(6, 0), recorded(7, 0), () => {
-    expect run_command("salvage a b --flight 8 --into store")
-      == failure("the log has no intact page of that flight, only of [6, 7]")
+    expect run_command("salvage a b --flight 8 --into store") == only_flights_6_and_7
 
     // With no other copy to share a page with, there's no warning.
     report = """
@@ -324,11 +312,6 @@ fn with_unrelated_copies(scene: fn()) {
   two = cruise_page()[1000..] + closing
   files = [("one.log", one), ("two.log", two), ("old.log", leftover)]
   scenarios.run(main, autostart: false, files: files.map(((name, log)) => (name, log[..])), scene)
-}
-
-fn recorder_warning(name: Str) -> Text {
-  "warning: {name} shares no page of this flight with another copy, "
-    + "so check that it is from the same recorder"
 }
 
 test "a copy that shares no page with another is salvaged, with a warning" with scenarios {
@@ -408,7 +391,7 @@ test "a salvage needs a copy, and takes no name twice" with scenarios {
 
 test "any copy that can't be used is named, and nothing is written" with scenarios {
   (name, refusal) = each(
-    ("absent", failure("\"absent\": no such file or folder")),
+    ("absent", missing_file("absent")),
     ("store/inner", inside_store("store/inner")),
     ("folder", failure("\"folder\": it's a folder")),
   )
@@ -442,10 +425,10 @@ test "gaps and find answer from the store alone" with scenarios {
 
 test "a store with no index answers nothing" with scenarios {
   with_no_files(() => {
-    expect run_command("gaps store") == failure("the store holds no finished salvage")
+    expect run_command("gaps store") == unfinished_store
     write_file("store/records.pages", recorded(7, 0))
-    expect run_command("find store") == failure("the store holds no finished salvage")
-    expect run_command("trace store") == failure("the store holds no finished salvage")
+    expect run_command("find store") == unfinished_store
+    expect run_command("trace store") == unfinished_store
   })
 }
 
@@ -694,8 +677,7 @@ test "the index never points to a missing record, and a rerun gives the same fil
 
     has_index = read_file_bytes("store/time.index") is not none
     if interrupted.exit_code == 0 or earlier == :finished { expect has_index }
-    expect run_command("find store")
-      == if has_index { whole } else { failure("the store holds no finished salvage") }
+    expect run_command("find store") == if has_index { whole } else { unfinished_store }
 
     expect run_command(salvage_7).exit_code == 0
     expect store_files("store") == store_files("reference")
@@ -814,10 +796,8 @@ test "a lookup prints the records that come before the damage" with scenarios {
   with_log(damaged_log(), () => {
     expect run_command(salvage_7).exit_code == 0
     write_file("store/records.pages", recorded(7, 1))
-    expect run_command("find store") == CommandResult {
-      ..failure("the store's records are damaged, so run the salvage again"),
-      stdout: "2 10 f7r2\n3 20 f7r3\n",
-    }
+    expect run_command("find store")
+      == CommandResult { ..damaged_records, stdout: "2 10 f7r2\n3 20 f7r3\n" }
 
     // A reader that has stopped never gets as far as the damage.
     expect run_unread("find store") == CommandResult { exit_code: 141, stderr: damaged_gaps }
@@ -828,8 +808,7 @@ test "a store whose records are gone says how to mend it" with scenarios {
   with_log(damaged_log(), () => {
     expect run_command(salvage_7).exit_code == 0
     remove_file("store/records.pages")
-    expect run_command("find store")
-      == failure("the store's records are damaged, so run the salvage again")
+    expect run_command("find store") == damaged_records
   })
 }
 
@@ -837,12 +816,10 @@ test "a damaged store says how to mend it" with scenarios {
   with_log(damaged_log(), () => {
     expect run_command(salvage_7).exit_code == 0
     write_file("store/records.pages", erased())
-    expect run_command("find store")
-      == failure("the store's records are damaged, so run the salvage again")
+    expect run_command("find store") == damaged_records
 
     write_file("store/time.index", erased())
-    expect run_command("gaps store")
-      == failure("the store's index is damaged, so salvage into a new folder")
+    expect run_command("gaps store") == damaged_index
   })
 }
 
@@ -873,10 +850,8 @@ test "trace stops at damaged records, as find does" with scenarios {
   with_log(damaged_log(), () => {
     expect run_command(salvage_7).exit_code == 0
     write_file("store/records.pages", recorded(7, 1))
-    expect run_command("trace store") == CommandResult {
-      ..failure("the store's records are damaged, so run the salvage again"),
-      stdout: "records 2 to 3: log at byte 8192\n",
-    }
+    expect run_command("trace store")
+      == CommandResult { ..damaged_records, stdout: "records 2 to 3: log at byte 8192\n" }
   })
 }
 
@@ -888,13 +863,11 @@ test "places that are missing or damaged fail only trace, and a rerun adds them"
     // Without that file, the store is as the last release wrote it.
     if each(true, false) {
       remove_file("store/source.places")
-      expect run_command("trace store")
-        == failure("the store has no places, so run the salvage again")
+      expect run_command("trace store") == no_places
     } else {
       contents = read_file_bytes("store/source.places") else panic("it was saved")
       write_file("store/source.places", contents.replace("log", "dog"))
-      expect run_command("trace store")
-        == failure("the store's places are damaged, so run the salvage again")
+      expect run_command("trace store") == damaged_places
     }
 
     expect run_command("find store") == found
@@ -912,8 +885,7 @@ test "copies are the same salvage only if they give just the store's pages" with
     write_file("more", recorded(7, 2))
     write_file("other", altered(7, 1))
     for names in ["a", "a b more", "a other"] {
-      expect run_command("salvage {names} --flight 7 --into store")
-        == failure("the store holds a different salvage, of flight 7, so choose a new folder")
+      expect run_command("salvage {names} --flight 7 --into store") == different_salvage
       expect store_files("store") == finished
     }
 
@@ -932,10 +904,6 @@ const earlier_report = """
   ending unconfirmed: any records from 32 on, from 620 ms
 
   """
-
-fn not_saved(name: Str, reason: Str) -> CommandResult {
-  failure("\"{name}\": the report can't be saved there: {reason}")
-}
 
 test "the report of two samples replaces an earlier one, if the salvage finishes" with scenarios {
   with_no_files(() => {
@@ -958,9 +926,8 @@ test "the report of two samples replaces an earlier one, if the salvage finishes
     expect read_file("report.txt") == report
 
     expect run_command("salvage a.log --flight 9 --into u --report report.txt")
-      == failure("the log has no intact page of that flight, only of [6, 7]")
-    expect run_command("salvage a.log --flight 7 --into s --report report.txt")
-      == failure("the store holds a different salvage, of flight 7, so choose a new folder")
+      == only_flights_6_and_7
+    expect run_command("salvage a.log --flight 7 --into s --report report.txt") == different_salvage
     expect read_file("report.txt") == report
 
     expect run_command("salvage a.log b.log --flight 7 --into s --report nowhere/report.txt")
@@ -1025,7 +992,7 @@ test "a report never replaces a copy or a file of the store, by any name" with s
     write_file("blank", "")
     expect run_command("salvage log blank --flight 7 --into reference").exit_code == 0
     expect run_command("salvage log blank --flight 7 --into store --report {name}")
-      == not_saved(name, "it's a copy of the log or a file of the store")
+      == not_saved(name, is_spared)
     expect read_file_bytes("log") == damaged_log() and read_file("blank") == ""
     expect store_files("store") == store_files("reference")
   })
@@ -1040,7 +1007,7 @@ test "a report never replaces a copy that wasn't named, or another store's file"
     before = read_file_bytes(name)
 
     expect run_command("salvage --report {name} a --flight 7 --into store")
-      == not_saved(name, "it isn't text, so it may be a log or a store's file")
+      == not_saved(name, not_text)
     expect read_file_bytes(name) == before
   })
 }
@@ -1110,8 +1077,6 @@ fn landing_page() -> List<u8> {
   page_of(7, 2, [(40, "descend"), (60, "landed 175")], is_last: true)
 }
 
-const not_a_report = "it's neither empty nor a report of this flight"
-
 test "a report doesn't replace notes, an erased card or another flight's report" with scenarios {
   before = each<List<u8>>(
     "flight 7: the left rear propeller was found cracked\n".bytes,
@@ -1130,10 +1095,6 @@ test "a report doesn't replace notes, an erased card or another flight's report"
   })
 }
 
-fn would_lose_pages() -> CommandResult {
-  failure("the folder holds pages that this salvage would lose, so choose a new folder")
-}
-
 test "a store that has lost its index keeps its records, which can be salvaged" with scenarios {
   with_copies(recorded(7, 0) + recorded(6, 1), recorded(7, 1), () => {
     expect run_command(salvage_both).exit_code == 0
@@ -1142,7 +1103,7 @@ test "a store that has lost its index keeps its records, which can be salvaged" 
     before = store_files("store")
 
     arguments = each("a b --flight 6", "a --flight 7")
-    expect run_command("salvage {arguments} --into store") == would_lose_pages()
+    expect run_command("salvage {arguments} --into store") == would_lose_pages
     expect store_files("store") == before
 
     expect run_command("salvage store/records.pages --flight 7 --into new").exit_code == 0
@@ -1155,7 +1116,7 @@ test "a page at an odd offset of the records is kept, until a copy has it" with 
     write_file("a.log", climb_page())
     write_file("b.log", climb_page() + landing_page())
     write_file("s/records.pages", concat(["xyz", landing_page()]))
-    expect run_command("salvage a.log --flight 7 --into s") == would_lose_pages()
+    expect run_command("salvage a.log --flight 7 --into s") == would_lose_pages
 
     report = """
       flight 7: salvaged 4 records from 2 pages
@@ -1176,7 +1137,7 @@ test "whatever fails, another flight's records with no index are kept" with scen
   with_log(recorded(7, 0), () => {
     write_file("store/records.pages", recorded(6, 2))
     expect simulate(() => run_command(salvage_7)).exit_code != 0
-    expect run_command(salvage_7) == would_lose_pages()
+    expect run_command(salvage_7) == would_lose_pages
     expect store_files("store") == [("records.pages", recorded(6, 2))]
   })
 }
@@ -1188,8 +1149,7 @@ test "gaps doesn't vouch for records that are gone, cut short or changed" with s
     expect run_command(salvage_7).exit_code == 0
     remove_file("store/records.pages")
     if left is some(contents) { write_file("store/records.pages", contents) }
-    expect run_command("gaps store")
-      == failure("the store's records are damaged, so run the salvage again")
+    expect run_command("gaps store") == damaged_records
   })
 }
 
@@ -1212,7 +1172,6 @@ test "however a store is harmed, gaps fails just as find does" (plan: Plan, harm
 }
 
 const r_txt_draft = ".r.txt.0a93ef64a38202b3.saving~"
-const draft_is_spared = "its hidden draft would replace a copy of the log or a file of the store"
 
 test "a copy with the name of the report's draft isn't deleted" with scenarios {
   (name, log) = (r_txt_draft, climb_page() + landing_page())
@@ -1352,7 +1311,7 @@ test "one file doesn't pass for two copies" with scenarios {
   with_no_files(() => {
     for name in ["a.log", "b.log"] { write_file(name, climb_page() + landing_page()) }
     expect run_command("salvage a.log b.log ./a.log --flight 7 --into s")
-      == failure("a.log and ./a.log are the same file")
+      == same_file("a.log", "./a.log")
     expect not main_host().run_function(() => io.exists("s"))
   })
 }
@@ -1375,7 +1334,7 @@ test "copies are refused just if two of their names lead to one file" (named: Al
   var refusals = List<CommandResult>()
   for at, later in named {
     for earlier in named[..at].filter(alias => alias.file == later.file) {
-      refusals.push(failure("{earlier.shown} and {later.shown} are the same file"))
+      refusals.push(same_file(earlier.shown, later.shown))
     }
   }
 
@@ -1410,15 +1369,14 @@ test "records with no index are rescued into a new folder, which then answers" w
   all_gaps = "{hole}ending unconfirmed: any records from 6 on, from 100 ms\n"
   with_no_files(() => {
     write_file("old/records.pages", armed_page() + stall_page())
-    expect run_command("find old") == failure("the store holds no finished salvage")
+    expect run_command("find old") == unfinished_store
     expect run_command("salvage old/records.pages --flight 7 --into old")
       == inside_store("old/records.pages")
     expect run_command("salvage old/records.pages --flight 7 --into s")
       == CommandResult { stdout: "flight 7: salvaged 4 records from 2 pages\n{all_gaps}" }
 
     write_file("part.log", armed_page())
-    expect run_command("salvage part.log --flight 7 --into s")
-      == failure("the store holds a different salvage, of flight 7, so choose a new folder")
+    expect run_command("salvage part.log --flight 7 --into s") == different_salvage
     expect run_command("find s --from 20 --to 80")
       == CommandResult { stdout: `1 20 mode\x5cauto\x09fix 56\x0a` + "\n4 80 \n", stderr: hole }
 
@@ -1427,8 +1385,7 @@ test "records with no index are rescued into a new folder, which then answers" w
     expect backward.stderr.contains("--from is after --to")
 
     write_file("s/source.places", "these are not the places that were saved\n")
-    expect run_command("trace s")
-      == failure("the store's places are damaged, so run the salvage again")
+    expect run_command("trace s") == damaged_places
     expect run_command("gaps s") == CommandResult { stdout: all_gaps }
   })
 }
