@@ -1,5 +1,4 @@
 // These tests run the real main on a simulated machine.
-import codec
 import file_details
 import io
 import sim
@@ -11,7 +10,11 @@ import ./flights { Copies, Crash, Plan, Reread, Rereads }
 import ./harm { Harm }
 import ./recorder {
   Fate, Format, altered, erased, framed_page, full_of_readings, impact_page, in_format, left_in_log,
-  page_of, recorded, resealed, torn, torn_in_sectors,
+  page_of, recorded, resealed, torn_in_sectors,
+}
+import ./scenes/logs {
+  checksums, climb_page, damaged_gaps, damaged_log, landing_page, make_two_samples, sample_made,
+  sample_report, two_samples_report,
 }
 import ./scenes/messages {
   contradiction, damaged_index, damaged_places, damaged_records, different_salvage, draft_is_spared,
@@ -19,34 +22,39 @@ import ./scenes/messages {
   only_flights_6_and_7, recorder_warning, same_file, unfinished_store, would_lose_pages,
 }
 
-const salvage_7 = "salvage log --flight 7 --into store"
+pub const salvage_7 = "salvage log --flight 7 --into store"
+pub const salvage_both = "salvage a b --flight 7 --into store"
 
-// Flight 7 wrapped around the log's end. Pages 0, 2, 4 and 6 of it never made it whole.
-fn damaged_log() -> List<u8> {
-  concat([
-    torn(recorded(7, 4), recorded(6, 4), 15),
-    recorded(7, 5),
-    recorded(6, 6, is_last: true),
-    erased(),
-    recorded(7, 1),
-    recorded(6, 2),
-    recorded(7, 3),
-    recorded(7, 3),
-  ])
+// Each function whose name begins with `with_` plays a scene on a new machine.
+pub fn with_files(files: [(Str, [u8])], scene: fn()) {
+  scenarios.run(main, autostart: false, files: files, scene: scene)
 }
 
-const damaged_gaps = """
-  missing: records 0 to 1, between 0 ms and 10 ms
-  missing: records 4 to 5, between 20 ms and 30 ms
-  missing: records 8 to 9, between 40 ms and 50 ms
-  ending unconfirmed: any records from 12 on, from 60 ms
+pub fn with_no_files(scene: fn()) { with_files([], scene) }
+pub fn with_log(log: [u8], scene: fn()) { with_files([("log", log)], scene) }
+pub fn with_copies(a: [u8], b: [u8], scene: fn()) { with_files([("a", a), ("b", b)], scene) }
 
-  """
+// The scene begins once `salvage_7` has finished.
+pub fn with_store_of(log: [u8], scene: fn()) {
+  with_log(log, () => {
+    expect run_command(salvage_7).exit_code == 0
+    scene()
+  })
+}
 
-fn with_no_files(scene: fn()) { scenarios.run(main, autostart: false, scene) }
+// Runs a command whose reader has closed the pipe.
+pub fn run_unread(arguments: Str) -> CommandResult {
+  process = start_command(arguments)
+  process.close_output()
+  exit_code = process.wait_for_exit(1m) else panic("it ends")
+  CommandResult { exit_code, stdout: process.stdout(), stderr: process.stderr() }
+}
 
-fn with_log(log: [u8], scene: fn()) {
-  scenarios.run(main, autostart: false, files: [("log", log)], scene)
+// The name and bytes of each file in a folder, hidden ones included.
+pub fn files_in(folder: Str) -> List<(Text, List<u8>)> {
+  main_host().run_function(() => {
+    io.list_names("./{folder}").map(name => (name, io.read("./{folder}/{name}")))
+  })
 }
 
 test "a salvage keeps the flight's intact pages, and reports the rest" with scenarios {
@@ -92,9 +100,6 @@ test "a page that lost a sector is a gap, though its payloads have their own CRC
       == CommandResult { stdout: "126 126 motor 2 stalled\n127 127 impact 239\n", stderr: gap }
   })
 }
-
-// These were worked out by another program.
-fn checksums(pages: [List<u8>]) -> List<Text> { pages.map(bytes => codec.hex(bytes[2040..])) }
 
 test "another flight's old page brings no warning" with scenarios {
   pages: List<List<u8>> = [
@@ -191,13 +196,12 @@ test "pages that differ only in a payload contradict each other" with scenarios 
 }
 
 test "a salvage isn't replaced by one that differs only in a payload" with scenarios {
-  with_log(concat([recorded(7, 0), recorded(7, 1)]), () => {
-    expect run_command(salvage_7).exit_code == 0
-    finished = store_files("store")
+  with_store_of(concat([recorded(7, 0), recorded(7, 1)]), () => {
+    finished = files_in("store")
 
     write_file("log", concat([recorded(7, 0), altered(7, 1)]))
     expect run_command(salvage_7) == different_salvage
-    expect store_files("store") == finished
+    expect files_in("store") == finished
   })
 }
 
@@ -210,28 +214,21 @@ test "different pages with the same checksum contradict each other" with scenari
 }
 
 test "a salvage isn't replaced by a different one with the same checksums" with scenarios {
-  with_log(framed_page("12m"), () => {
-    expect run_command(salvage_7).exit_code == 0
-    finished = store_files("store")
+  with_store_of(framed_page("12m"), () => {
+    finished = files_in("store")
 
     write_file("log", framed_page("99m"))
     expect run_command(salvage_7) == different_salvage
-    expect store_files("store") == finished
+    expect files_in("store") == finished
   })
 }
 
 test "a log that has the name of a store's file isn't overwritten" with scenarios {
-  scenarios.run(main, autostart: false, files: [("store/records.pages", damaged_log())], () => {
+  with_files([("store/records.pages", damaged_log())], () => {
     expect run_command("salvage store/records.pages --flight 7 --into store")
       == inside_store("store/records.pages")
     expect read_file_bytes("store/records.pages") == damaged_log()
   })
-}
-
-const salvage_both = "salvage a b --flight 7 --into store"
-
-fn with_copies(a: [u8], b: [u8], scene: fn()) {
-  scenarios.run(main, autostart: false, files: [("a", a), ("b", b)], scene)
 }
 
 test "copies fill each other's holes, in either order" with scenarios {
@@ -264,23 +261,10 @@ test "only one of the copies needs a page of the flight" with scenarios {
 
 test "the report says what each of two samples gave, in the order named" with scenarios {
   with_no_files(() => {
-    made = CommandResult { stdout: "flight 7 crashed, and 1,376 of its records are intact\n" }
-    expect run_command("sample --out a.log") == made
-    expect run_command("sample --out b.log --seed 4") == made
+    make_two_samples()
     for (first, second) in [("a.log", "b.log"), ("b.log", "a.log")] {
-      report = """
-        flight 7: salvaged 1,504 records from 47 pages
-        copy {first}: 43 pages, 4 in no other copy
-        copy {second}: 43 pages, 4 in no other copy
-        left out: 35 pages of flight 6
-        left out: 41 repeated pages
-        left out: 10,786 bytes torn or blank
-        missing: records 128 to 159, between 2540 ms and 3200 ms
-        ending unconfirmed: any records from 1536 on, from 30700 ms
-
-        """
       expect run_command("salvage {first} {second} --flight 7 --into s")
-        == CommandResult { stdout: report }
+        == CommandResult { stdout: two_samples_report(first, second) }
     }
 
     // The store has kept the first salvage's places.
@@ -311,7 +295,7 @@ fn with_unrelated_copies(scene: fn()) {
   one = concat(["xyz", takeoff_page(), takeoff_page(), cruise_page()[..1000]])
   two = cruise_page()[1000..] + closing
   files = [("one.log", one), ("two.log", two), ("old.log", leftover)]
-  scenarios.run(main, autostart: false, files: files.map(((name, log)) => (name, log[..])), scene)
+  with_files(files.map(((name, log)) => (name, log[..])), scene)
 }
 
 test "a copy that shares no page with another is salvaged, with a warning" with scenarios {
@@ -401,13 +385,12 @@ test "any copy that can't be used is named, and nothing is written" with scenari
     write_file("folder/file", "")
     names = each("{name} a b", "a {name} b", "a b {name}")
     expect run_command("salvage {names} --flight 7 --into store") == refusal
-    expect store_files("store") == [("inner", recorded(7, 2))]
+    expect files_in("store") == [("inner", recorded(7, 2))]
   })
 }
 
 test "gaps and find answer from the store alone" with scenarios {
-  with_log(damaged_log(), () => {
-    expect run_command(salvage_7).exit_code == 0
+  with_store_of(damaged_log(), () => {
     write_file("log", "")
 
     expect run_command("gaps store") == CommandResult { stdout: damaged_gaps }
@@ -510,14 +493,6 @@ test "any mix of damage gives what the model says" (
       stderr: model_gaps(fates, landed, from, to),
     }
   })
-}
-
-// Runs a command whose reader has closed the pipe.
-fn run_unread(arguments: Str) -> CommandResult {
-  process = start_command(arguments)
-  process.close_output()
-  exit_code = process.wait_for_exit(1m) else panic("it ends")
-  CommandResult { exit_code, stdout: process.stdout(), stderr: process.stderr() }
 }
 
 // Salvages the log, and compares the store and each of the lookups with the model.
@@ -641,12 +616,6 @@ test "whatever fails, the store is whole or unfinished, and a rerun finishes it"
   with_log(damaged_log(), () => check_all_or_nothing(salvage_7, reads: lookups))
 }
 
-fn store_files(folder: Str) -> List<(Text, List<u8>)> {
-  main_host().run_function(() => {
-    io.list_names("./{folder}").map(name => (name, io.read("./{folder}/{name}")))
-  })
-}
-
 // What a store's folder holds before a salvage. Any store there is from an earlier salvage of the
 // same pages.
 type Earlier = nothing | finished | unfinished | no_places | damaged_places | one_stray_page
@@ -680,7 +649,7 @@ test "the index never points to a missing record, and a rerun gives the same fil
     expect run_command("find store") == if has_index { whole } else { unfinished_store }
 
     expect run_command(salvage_7).exit_code == 0
-    expect store_files("store") == store_files("reference")
+    expect files_in("store") == files_in("reference")
     expect read_file_bytes("log") == damaged_log()
   })
 }
@@ -703,7 +672,7 @@ test "whatever fails, the store has all of its places or none" with scenarios {
     expect after == whole or (after == before and interrupted.exit_code != 0)
 
     expect run_command(salvage_both).exit_code == 0
-    expect store_files("store") == store_files("reference")
+    expect files_in("store") == files_in("reference")
     expect read_file_bytes("a") == a and read_file_bytes("b") == b
   })
 }
@@ -761,23 +730,9 @@ test "a salvage finds as many records as a sample says are intact" (seed: Int) w
   })
 }
 
-const sample_report = """
-  flight 7: salvaged 1,376 records from 43 pages
-  left out: 16 pages of flight 6
-  left out: 2 repeated pages
-  left out: 6,821 bytes torn or blank
-  missing: records 128 to 159, between 2540 ms and 3200 ms
-  missing: records 672 to 703, between 13420 ms and 14080 ms
-  missing: records 1120 to 1151, between 22380 ms and 23040 ms
-  missing: records 1280 to 1343, between 25580 ms and 26880 ms
-  ending unconfirmed: any records from 1536 on, from 30700 ms
-
-  """
-
 test "a sample has only new pages, and the damage that its seed always gave" with scenarios {
   with_no_files(() => {
-    expect run_command("sample --out made")
-      == CommandResult { stdout: "flight 7 crashed, and 1,376 of its records are intact\n" }
+    expect run_command("sample --out made") == sample_made
     expect read_file_bytes("made") is some(made) and not made.contains("FLG1")
 
     expect run_command("salvage made --flight 7 --into store")
@@ -793,8 +748,7 @@ test "a sample never overwrites a log" with scenarios {
 }
 
 test "a lookup prints the records that come before the damage" with scenarios {
-  with_log(damaged_log(), () => {
-    expect run_command(salvage_7).exit_code == 0
+  with_store_of(damaged_log(), () => {
     write_file("store/records.pages", recorded(7, 1))
     expect run_command("find store")
       == CommandResult { ..damaged_records, stdout: "2 10 f7r2\n3 20 f7r3\n" }
@@ -805,16 +759,14 @@ test "a lookup prints the records that come before the damage" with scenarios {
 }
 
 test "a store whose records are gone says how to mend it" with scenarios {
-  with_log(damaged_log(), () => {
-    expect run_command(salvage_7).exit_code == 0
+  with_store_of(damaged_log(), () => {
     remove_file("store/records.pages")
     expect run_command("find store") == damaged_records
   })
 }
 
 test "a damaged store says how to mend it" with scenarios {
-  with_log(damaged_log(), () => {
-    expect run_command(salvage_7).exit_code == 0
+  with_store_of(damaged_log(), () => {
     write_file("store/records.pages", erased())
     expect run_command("find store") == damaged_records
 
@@ -832,23 +784,21 @@ const damaged_trace = """
 
 test "trace answers from the store alone, with the pages that have a record in the period"
     with scenarios {
-  with_log(damaged_log(), () => {
-    expect run_command(salvage_7).exit_code == 0
+  with_store_of(damaged_log(), () => {
     remove_file("log")
-    finished = store_files("store")
+    finished = files_in("store")
 
     expect run_command("trace store")
       == CommandResult { stdout: damaged_trace, stderr: damaged_gaps }
     expect run_unread("trace store") == CommandResult { exit_code: 141, stderr: damaged_gaps }
     expect run_command("trace store --from 31 --to 39") == CommandResult {}
     expect run_command("trace store --from 2 --to 1").exit_code == 2
-    expect store_files("store") == finished
+    expect files_in("store") == finished
   })
 }
 
 test "trace stops at damaged records, as find does" with scenarios {
-  with_log(damaged_log(), () => {
-    expect run_command(salvage_7).exit_code == 0
+  with_store_of(damaged_log(), () => {
     write_file("store/records.pages", recorded(7, 1))
     expect run_command("trace store")
       == CommandResult { ..damaged_records, stdout: "records 2 to 3: log at byte 8192\n" }
@@ -856,9 +806,8 @@ test "trace stops at damaged records, as find does" with scenarios {
 }
 
 test "places that are missing or damaged fail only trace, and a rerun adds them" with scenarios {
-  with_log(damaged_log(), () => {
-    expect run_command(salvage_7).exit_code == 0
-    (finished, found) = (store_files("store"), run_command("find store"))
+  with_store_of(damaged_log(), () => {
+    (finished, found) = (files_in("store"), run_command("find store"))
 
     // Without that file, the store is as the last release wrote it.
     if each(true, false) {
@@ -873,20 +822,20 @@ test "places that are missing or damaged fail only trace, and a rerun adds them"
     expect run_command("find store") == found
     expect run_command("gaps store") == CommandResult { stdout: damaged_gaps }
     expect run_command(salvage_7).exit_code == 0
-    expect store_files("store") == finished
+    expect files_in("store") == finished
   })
 }
 
 test "copies are the same salvage only if they give just the store's pages" with scenarios {
   with_copies(recorded(7, 0), recorded(7, 1), () => {
     expect run_command(salvage_both).exit_code == 0
-    finished = store_files("store")
+    finished = files_in("store")
 
     write_file("more", recorded(7, 2))
     write_file("other", altered(7, 1))
     for names in ["a", "a b more", "a other"] {
       expect run_command("salvage {names} --flight 7 --into store") == different_salvage
-      expect store_files("store") == finished
+      expect files_in("store") == finished
     }
 
     write_file("joined", recorded(7, 1) + recorded(7, 0))
@@ -894,7 +843,7 @@ test "copies are the same salvage only if they give just the store's pages" with
       write_file("store/records.pages", erased())
       expect run_command("salvage {names} --flight 7 --into store")
         == run_command("salvage {names} --flight 7 --into fresh{names.size}")
-      expect store_files("store") == finished
+      expect files_in("store") == finished
     }
   })
 }
@@ -908,19 +857,8 @@ const earlier_report = """
 test "the report of two samples replaces an earlier one, if the salvage finishes" with scenarios {
   with_no_files(() => {
     write_file("report.txt", earlier_report)
-    expect run_command("sample --out a.log").exit_code == 0
-    expect run_command("sample --out b.log --seed 4").exit_code == 0
-    report = """
-      flight 7: salvaged 1,504 records from 47 pages
-      copy a.log: 43 pages, 4 in no other copy
-      copy b.log: 43 pages, 4 in no other copy
-      left out: 35 pages of flight 6
-      left out: 41 repeated pages
-      left out: 10,786 bytes torn or blank
-      missing: records 128 to 159, between 2540 ms and 3200 ms
-      ending unconfirmed: any records from 1536 on, from 30700 ms
-
-      """
+    make_two_samples()
+    report = two_samples_report("a.log", "b.log")
     expect run_command("salvage a.log b.log --flight 7 --into s --report report.txt")
       == CommandResult { stdout: report }
     expect read_file("report.txt") == report
@@ -946,7 +884,7 @@ test "the report may go in the store's new folder, and changes nothing else ther
     for _ in 0..2 {
       expect run_command("salvage a.log --flight 7 --into t --report t/report.txt") == plain
       expect run_command("sample --out t/report.txt").stderr.contains("exists")
-      expect store_files("t") == store_files("plain")
+      expect files_in("t") == files_in("plain")
     }
   })
 }
@@ -994,7 +932,7 @@ test "a report never replaces a copy or a file of the store, by any name" with s
     expect run_command("salvage log blank --flight 7 --into store --report {name}")
       == not_saved(name, is_spared)
     expect read_file_bytes("log") == damaged_log() and read_file("blank") == ""
-    expect store_files("store") == store_files("reference")
+    expect files_in("store") == files_in("reference")
   })
 }
 
@@ -1022,7 +960,7 @@ test "a report that can't be saved is named, and isn't printed" with scenarios {
   with_log(damaged_log(), () => {
     expect run_command("{salvage_7} --report {name}") == not_saved(name, reason)
     expect run_command("gaps store") == CommandResult { stdout: damaged_gaps }
-    expect store_files("store").size == 3
+    expect files_in("store").size == 3
   })
 }
 
@@ -1045,7 +983,7 @@ test "whatever fails, the report's file is as it was or whole, and a rerun saves
     expect run_command("{salvage_7} --report {name}") == CommandResult { stdout: whole }
     expect read_file(name) == whole
     if name == "store/report" { write_file("reference/report", whole) }
-    expect store_files("store") == store_files("reference")
+    expect files_in("store") == files_in("reference")
   })
 }
 
@@ -1071,12 +1009,6 @@ test "two salvages at once leave the whole report of one that finished" with sce
   })
 }
 
-fn climb_page() -> List<u8> { page_of(7, 0, [(0, "takeoff"), (20, "climb 425")]) }
-
-fn landing_page() -> List<u8> {
-  page_of(7, 2, [(40, "descend"), (60, "landed 175")], is_last: true)
-}
-
 test "a report doesn't replace notes, an erased card or another flight's report" with scenarios {
   before = each<List<u8>>(
     "flight 7: the left rear propeller was found cracked\n".bytes,
@@ -1100,11 +1032,11 @@ test "a store that has lost its index keeps its records, which can be salvaged" 
     expect run_command(salvage_both).exit_code == 0
     found = run_command("find store")
     remove_file("store/time.index")
-    before = store_files("store")
+    before = files_in("store")
 
     arguments = each("a b --flight 6", "a --flight 7")
     expect run_command("salvage {arguments} --into store") == would_lose_pages
-    expect store_files("store") == before
+    expect files_in("store") == before
 
     expect run_command("salvage store/records.pages --flight 7 --into new").exit_code == 0
     expect run_command("find new") == found
@@ -1138,15 +1070,14 @@ test "whatever fails, another flight's records with no index are kept" with scen
     write_file("store/records.pages", recorded(6, 2))
     expect simulate(() => run_command(salvage_7)).exit_code != 0
     expect run_command(salvage_7) == would_lose_pages
-    expect store_files("store") == [("records.pages", recorded(6, 2))]
+    expect files_in("store") == [("records.pages", recorded(6, 2))]
   })
 }
 
 test "gaps doesn't vouch for records that are gone, cut short or changed" with scenarios {
   log = climb_page() + landing_page()
   left = each<List<u8>?>(none, climb_page(), log.replace("landed", "lended"))
-  with_log(log, () => {
-    expect run_command(salvage_7).exit_code == 0
+  with_store_of(log, () => {
     remove_file("store/records.pages")
     if left is some(contents) { write_file("store/records.pages", contents) }
     expect run_command("gaps store") == damaged_records
@@ -1157,8 +1088,7 @@ test "however a store is harmed, gaps fails just as find does" (plan: Plan, harm
     with scenarios {
   (crash, file) = (plan.crash(), each("records.pages", "time.index", "source.places"))
   if crash.survivors.is_empty() { return }
-  with_log(crash.log, () => {
-    expect run_command(salvage_7).exit_code == 0
+  with_store_of(crash.log, () => {
     listed = run_command("gaps store")
     main_host().run_function(() => harm.apply_to("store/{file}"))
 
@@ -1244,7 +1174,7 @@ fn names_used_for(report: Str) -> List<Text> {
       operation,
       1m,
       () => run_command("{salvage_7} --report papers/{report}"),
-      _ => store_files("papers").map(file => file.0),
+      _ => files_in("papers").map(file => file.0),
     )
 
     expect salvaged.exit_code == 0
@@ -1283,7 +1213,7 @@ fn expect_copies_spared_by(report: Str) {
       for named in ["papers/{name}", "soft", "log hard"] {
         for file in ["papers/{report}", "store/../papers/{report}", "linked"] {
           refused = run_command("salvage {named} --flight 7 --into store --report {file}")
-          expect store_files("papers") == [(name, recorded(7, 0))]
+          expect files_in("papers") == [(name, recorded(7, 0))]
           expect refused.exit_code == 1 and refused.stdout == ""
         }
       }
