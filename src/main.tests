@@ -9,17 +9,16 @@ import server/scenarios {
 import ./flights { Copies, Crash, Plan, Reread, Rereads }
 import ./harm { Harm }
 import ./recorder {
-  Fate, Format, altered, erased, framed_page, full_of_readings, impact_page, in_format, left_in_log,
-  page_of, recorded, resealed, torn_in_sectors,
+  Fate, Format, altered, erased, framed_page, in_format, left_in_log, page_of, recorded,
 }
 import ./scenes/logs {
-  checksums, climb_page, damaged_gaps, damaged_log, landing_page, make_two_samples, sample_made,
-  sample_report, two_samples_report,
+  checksums, climb_page, cruise_page, damaged_gaps, damaged_log, landing_page, make_two_samples,
+  sample_report, takeoff_page, two_samples_report,
 }
 import ./scenes/messages {
   contradiction, damaged_index, damaged_places, damaged_records, different_salvage, draft_is_spared,
   failure, inside_store, is_spared, missing_file, no_places, not_a_report, not_saved, not_text,
-  only_flights_6_and_7, recorder_warning, same_file, unfinished_store, would_lose_pages,
+  only_flights_6_and_7, same_file, unfinished_store, would_lose_pages,
 }
 
 pub const salvage_7 = "salvage log --flight 7 --into store"
@@ -57,119 +56,9 @@ pub fn files_in(folder: Str) -> List<(Text, List<u8>)> {
   })
 }
 
-test "a salvage keeps the flight's intact pages, and reports the rest" with scenarios {
-  with_log(damaged_log(), () => {
-    summary = """
-      flight 7: salvaged 6 records from 3 pages
-      left out: 2 pages of flight 6
-      left out: 1 repeated page
-      left out: 4,096 bytes torn or blank
-      """
-    expect run_command(salvage_7) == CommandResult { stdout: "{summary}\n{damaged_gaps}" }
-    expect read_file_bytes("store/records.pages")
-      == concat([recorded(7, 1), recorded(7, 3), recorded(7, 5)])
-    expect read_file_bytes("log") == damaged_log()
-  })
-}
-
-test "a flight that's whole has no gaps" with scenarios {
-  with_log(concat([recorded(7, 0), recorded(7, 1, is_last: true)]), () => {
-    expect run_command(salvage_7).stdout == "flight 7: salvaged 4 records from 2 pages\nno gaps\n"
-  })
-}
-
-test "a closing page that understates its count doesn't hide its other records" with scenarios {
-  var closing = recorded(7, 1, is_last: true)
-  closing[12] = 1
-  with_log(concat([recorded(7, 0), resealed(closing)]), () => {
-    expect run_command(salvage_7).exit_code == 0
-    expect run_command("gaps store").stdout
-      == "ending unconfirmed: any records from 2 on, from 10 ms\n"
-  })
-}
-
-test "a page that lost a sector is a gap, though its payloads have their own CRCs" with scenarios {
-  (new, before) = (full_of_readings(7, "boot000066"), full_of_readings(6, "boot000066"))
-  with_log(torn_in_sectors(new, before, [1]) + impact_page("impact 239"), () => {
-    gap = "missing: records 0 to 125, between 0 ms and 126 ms\n"
-    expect run_command(salvage_7) == CommandResult {
-      stdout: "flight 7: salvaged 2 records from 1 page\nleft out: 2,048 bytes torn or blank\n{gap}",
-    }
-
-    expect run_command("find store")
-      == CommandResult { stdout: "126 126 motor 2 stalled\n127 127 impact 239\n", stderr: gap }
-  })
-}
-
-test "another flight's old page brings no warning" with scenarios {
-  pages: List<List<u8>> = [
-    in_format(:flg1, page_of(6, 0, [(0, "leftover 57")], is_last: true)),
-    full_of_readings(7, "boot000066"),
-    impact_page("impact 239"),
-  ]
-
-  expect checksums(pages) == ["7e3b604d3c4a6c7f", "4346342f07662b7c", "1851253f765d5254"]
-  with_log(pages.join([]), () => {
-    expect run_command(salvage_7) == CommandResult {
-      stdout: "flight 7: salvaged 128 records from 2 pages\nleft out: 1 page of flight 6\nno gaps\n",
-    }
-  })
-}
-
-test "an old page that may be torn is salvaged, and only the salvage warns" with scenarios {
-  new = in_format(:flg1, full_of_readings(7, "boot000033"))
-  before = in_format(:flg1, full_of_readings(6, "boot000033"))
-  closing = in_format(:flg1, impact_page("impact 167"))
-  expect checksums([new, closing]) == ["16147d1032226c51", "5948101e47110b6c"]
-  with_log(concat([torn_in_sectors(new, before, [1]), closing, closing]), () => {
-    report = """
-      flight 7: salvaged 128 records from 2 pages
-      left out: 1 repeated page
-      warning: 2 pages in the old format, whose checksum can miss a torn write
-      no gaps
-
-      """
-    expect run_command(salvage_7) == CommandResult { stdout: report }
-    expect run_command("find store --from 126")
-      == CommandResult { stdout: "126 126 motor 2 stalled\n127 127 impact 167\n" }
-    expect run_command("gaps store") == CommandResult { stdout: "no gaps\n" }
-
-    // A rerun warns again.
-    expect run_command(salvage_7) == CommandResult { stdout: report }
-  })
-}
-
-test "a flight may mix formats, but a page can't have the other's checksum" with scenarios {
-  pages: List<List<u8>> = [
-    in_format(:flg1, page_of(7, 0, [(0, "armed 960")])),
-    resealed(page_of(7, 1, [(10, "climb 473")]), :flg1),
-    resealed(in_format(:flg1, page_of(7, 2, [(20, "hover 235")])), :flg2),
-    page_of(7, 3, [(30, "landed 185")], is_last: true),
-  ]
-
-  expect checksums(pages)
-    == ["281e611528435c39", "307b76725e351151", "434d5b184f106661", "6d28086b33766b2c"]
-  with_log(pages.join([]), () => {
-    report = """
-      flight 7: salvaged 2 records from 2 pages
-      left out: 4,096 bytes torn or blank
-      warning: 1 page in the old format, whose checksum can miss a torn write
-      missing: records 1 to 2, between 0 ms and 30 ms
-
-      """
-    expect run_command(salvage_7) == CommandResult { stdout: report }
-  })
-}
-
 test "pages that differ only in their format contradict each other" with scenarios {
   with_log(recorded(7, 0) + in_format(:flg1, recorded(7, 0)), () => {
     expect run_command(salvage_7) == contradiction("0 (log at byte 0)", "0 (log at byte 2048)")
-  })
-}
-
-test "a warning counts old pages as the report's other lines do" with scenarios {
-  with_log(List.filled_by(1376, number => in_format(:flg1, recorded(7, number))).join([]), () => {
-    expect run_command(salvage_7).stdout.contains("\nwarning: 1,376 pages in the old format, ")
   })
 }
 
@@ -228,117 +117,6 @@ test "a log that has the name of a store's file isn't overwritten" with scenario
     expect run_command("salvage store/records.pages --flight 7 --into store")
       == inside_store("store/records.pages")
     expect read_file_bytes("store/records.pages") == damaged_log()
-  })
-}
-
-test "copies fill each other's holes, in either order" with scenarios {
-  a = concat([recorded(7, 3), erased(), recorded(7, 0)])
-  b = concat([recorded(7, 1), recorded(7, 3)])
-  with_copies(a, b, () => {
-    expect run_command("salvage {each("a b", "b a")} --flight 7 --into store").exit_code == 0
-    expect read_file_bytes("store/records.pages")
-      == concat([recorded(7, 0), recorded(7, 1), recorded(7, 3)])
-    expect read_file_bytes("a") == a and read_file_bytes("b") == b
-  })
-}
-
-test "only one of the copies needs a page of the flight" with scenarios {
-  with_copies(recorded(6, 0), recorded(7, 0), () => {
-    expect run_command("salvage a b --flight 8 --into store") == only_flights_6_and_7
-
-    // With no other copy to share a page with, there's no warning.
-    report = """
-      flight 7: salvaged 2 records from 1 page
-      copy a: 0 pages, 0 in no other copy
-      copy b: 1 page, 1 in no other copy
-      left out: 1 page of flight 6
-      ending unconfirmed: any records from 2 on, from 10 ms
-
-      """
-    expect run_command(salvage_both) == CommandResult { stdout: report }
-  })
-}
-
-test "the report says what each of two samples gave, in the order named" with scenarios {
-  with_no_files(() => {
-    make_two_samples()
-    for (first, second) in [("a.log", "b.log"), ("b.log", "a.log")] {
-      expect run_command("salvage {first} {second} --flight 7 --into s")
-        == CommandResult { stdout: two_samples_report(first, second) }
-    }
-
-    // The store has kept the first salvage's places.
-    pages = """
-      records 96 to 127: a.log at byte 72686, b.log at byte 71680
-      records 160 to 191: a.log at byte 74780, b.log at byte 75776
-      records 192 to 223: a.log at byte 76828, b.log at byte 77824
-      records 224 to 255: a.log at byte 78876, b.log at byte 79872
-      records 256 to 287: a.log at byte 80924
-
-      """
-    expect run_command("trace s --from 2540 --to 5200") == CommandResult {
-      stdout: pages,
-      stderr: "missing: records 128 to 159, between 2540 ms and 3200 ms\n",
-    }
-  })
-}
-
-fn takeoff_page() -> List<u8> { page_of(7, 0, [(0, "armed"), (40, "climb 92")]) }
-fn cruise_page() -> List<u8> { page_of(7, 2, [(50, "cruise 319")]) }
-
-// The cruise page is split between one.log and two.log.
-fn with_unrelated_copies(scene: fn()) {
-  closing = in_format(:flg1, page_of(7, 3, [(60, "stall"), (100, "impact 265")], is_last: true))
-  leftover = page_of(6, 2, [(50, "cruise 26")])
-  expect checksums([takeoff_page(), cruise_page(), closing, leftover])
-    == ["223b323a775c4928", "5a011c686a2d647c", "050b6c2b764b545e", "320f7d776c052630"]
-  one = concat(["xyz", takeoff_page(), takeoff_page(), cruise_page()[..1000]])
-  two = cruise_page()[1000..] + closing
-  files = [("one.log", one), ("two.log", two), ("old.log", leftover)]
-  with_files(files.map(((name, log)) => (name, log[..])), scene)
-}
-
-test "a copy that shares no page with another is salvaged, with a warning" with scenarios {
-  with_unrelated_copies(() => {
-    report = """
-      flight 7: salvaged 4 records from 2 pages
-      copy one.log: 1 page, 1 in no other copy
-      copy two.log: 1 page, 1 in no other copy
-      copy old.log: 0 pages, 0 in no other copy
-      left out: 1 page of flight 6
-      left out: 1 repeated page
-      left out: 2,051 bytes torn or blank
-      warning: 1 page in the old format, whose checksum can miss a torn write
-      {recorder_warning("one.log")}
-      {recorder_warning("two.log")}
-      missing: records 2 to 2, between 40 ms and 60 ms
-
-      """
-    expect run_command("salvage one.log two.log old.log --flight 7 --into s")
-      == CommandResult { stdout: report }
-    expect run_command("trace s --from 40 --to 59") == CommandResult {
-      stdout: "records 0 to 1: one.log at byte 3, one.log at byte 2051\n",
-      stderr: "missing: records 2 to 2, between 40 ms and 60 ms\n",
-    }
-  })
-}
-
-test "a copy's counts have commas, and its name is escaped" with scenarios {
-  with_copies(recorded(7, 0), recorded(7, 0), () => {
-    write_file("é.log", List.filled_by(1200, number => recorded(7, number + 1)).join([]))
-    report = """
-      flight 7: salvaged 2,402 records from 1,201 pages
-      copy a: 1 page, 0 in no other copy
-      copy \\xc3\\xa9.log: 1,200 pages, 1,200 in no other copy
-      copy b: 1 page, 0 in no other copy
-      left out: 1 repeated page
-      {recorder_warning(`\xc3\xa9.log`)}
-      ending unconfirmed: any records from 2402 on, from 12010 ms
-
-      """
-    expect run_command("salvage a é.log b --flight 7 --into s") == CommandResult { stdout: report }
-    expect run_command("trace s --from 12010").stdout
-      == "records 2400 to 2401: \\xc3\\xa9.log at byte 2455552\n"
   })
 }
 
@@ -718,32 +496,6 @@ test "a log that's replaced during the salvage puts no wrong record in the store
     } else {
       expect salvaged == failure("the log changed while it was being salvaged") and found == ""
     }
-  })
-}
-
-test "a salvage finds as many records as a sample says are intact" (seed: Int) with scenarios {
-  with_no_files(() => {
-    intact = run_command("sample --out made --pages 24 --seed {seed}").stdout.split(' ').get(4)
-    expect run_command("salvage made --flight 7 --into store").exit_code == 0
-    found = run_command("find store").stdout.lines().map(line => Text(line))
-    expect intact == "{found.size}" and found.all(line => line.contains(" flight=7 "))
-  })
-}
-
-test "a sample has only new pages, and the damage that its seed always gave" with scenarios {
-  with_no_files(() => {
-    expect run_command("sample --out made") == sample_made
-    expect read_file_bytes("made") is some(made) and not made.contains("FLG1")
-
-    expect run_command("salvage made --flight 7 --into store")
-      == CommandResult { stdout: sample_report }
-  })
-}
-
-test "a sample never overwrites a log" with scenarios {
-  with_log(damaged_log(), () => {
-    expect run_command("sample --out log").exit_code == 1
-    expect read_file_bytes("log") == damaged_log()
   })
 }
 

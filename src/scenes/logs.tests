@@ -32,6 +32,10 @@ pub fn landing_page() -> List<u8> {
   page_of(7, 2, [(40, "descend"), (60, "landed 175")], is_last: true)
 }
 
+// These two begin a flight.
+pub fn takeoff_page() -> List<u8> { page_of(7, 0, [(0, "armed"), (40, "climb 92")]) }
+pub fn cruise_page() -> List<u8> { page_of(7, 2, [(50, "cruise 319")]) }
+
 // Gives each page's checksum, for tests that compare it with one that another program worked out.
 pub fn checksums(pages: [List<u8>]) -> List<Text> { pages.map(bytes => codec.hex(bytes[2040..])) }
 
