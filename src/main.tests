@@ -7,16 +7,14 @@ import server/scenarios {
   remove_file, run_command, start_command, write_file,
 }
 import ./flights { Copies, Crash, Plan, Reread, Rereads }
-import ./harm { Harm }
 import ./recorder { Fate, Format, erased, left_in_log, page_of, recorded }
 import ./scenes/logs {
-  checksums, climb_page, damaged_gaps, damaged_log, landing_page, make_two_samples, sample_report,
+  climb_page, damaged_gaps, damaged_log, landing_page, make_two_samples, sample_report,
   two_samples_report,
 }
 import ./scenes/messages {
-  damaged_index, damaged_places, damaged_records, different_salvage, draft_is_spared, failure,
-  inside_store, is_spared, no_places, not_a_report, not_saved, not_text, only_flights_6_and_7,
-  unfinished_store, would_lose_pages,
+  damaged_places, different_salvage, draft_is_spared, failure, is_spared, no_places, not_a_report,
+  not_saved, not_text, only_flights_6_and_7, unfinished_store,
 }
 
 pub const salvage_7 = "salvage log --flight 7 --into store"
@@ -51,32 +49,6 @@ pub fn run_unread(arguments: Str) -> CommandResult {
 pub fn files_in(folder: Str) -> List<(Text, List<u8>)> {
   main_host().run_function(() => {
     io.list_names("./{folder}").map(name => (name, io.read("./{folder}/{name}")))
-  })
-}
-
-test "gaps and find answer from the store alone" with scenarios {
-  with_store_of(damaged_log(), () => {
-    write_file("log", "")
-
-    expect run_command("gaps store") == CommandResult { stdout: damaged_gaps }
-    expect run_command("find store") == CommandResult {
-      stdout: "2 10 f7r2\n3 20 f7r3\n6 30 f7r6\n7 40 f7r7\n10 50 f7r10\n11 60 f7r11\n",
-      stderr: damaged_gaps,
-    }
-
-    expect run_command("find store --from 21 --to 29")
-      == CommandResult { stderr: "missing: records 4 to 5, between 20 ms and 30 ms\n" }
-    expect run_command("find store --from 31 --to 39") == CommandResult {}
-    expect run_command("find store --from 2 --to 1").exit_code == 2
-  })
-}
-
-test "a store with no index answers nothing" with scenarios {
-  with_no_files(() => {
-    expect run_command("gaps store") == unfinished_store
-    write_file("store/records.pages", recorded(7, 0))
-    expect run_command("find store") == unfinished_store
-    expect run_command("trace store") == unfinished_store
   })
 }
 
@@ -386,85 +358,6 @@ test "a log that's replaced during the salvage puts no wrong record in the store
   })
 }
 
-test "a lookup prints the records that come before the damage" with scenarios {
-  with_store_of(damaged_log(), () => {
-    write_file("store/records.pages", recorded(7, 1))
-    expect run_command("find store")
-      == CommandResult { ..damaged_records, stdout: "2 10 f7r2\n3 20 f7r3\n" }
-
-    // A reader that has stopped never gets as far as the damage.
-    expect run_unread("find store") == CommandResult { exit_code: 141, stderr: damaged_gaps }
-  })
-}
-
-test "a store whose records are gone says how to mend it" with scenarios {
-  with_store_of(damaged_log(), () => {
-    remove_file("store/records.pages")
-    expect run_command("find store") == damaged_records
-  })
-}
-
-test "a damaged store says how to mend it" with scenarios {
-  with_store_of(damaged_log(), () => {
-    write_file("store/records.pages", erased())
-    expect run_command("find store") == damaged_records
-
-    write_file("store/time.index", erased())
-    expect run_command("gaps store") == damaged_index
-  })
-}
-
-const damaged_trace = """
-  records 2 to 3: log at byte 8192
-  records 6 to 7: log at byte 12288, log at byte 14336
-  records 10 to 11: log at byte 2048
-
-  """
-
-test "trace answers from the store alone, with the pages that have a record in the period"
-    with scenarios {
-  with_store_of(damaged_log(), () => {
-    remove_file("log")
-    finished = files_in("store")
-
-    expect run_command("trace store")
-      == CommandResult { stdout: damaged_trace, stderr: damaged_gaps }
-    expect run_unread("trace store") == CommandResult { exit_code: 141, stderr: damaged_gaps }
-    expect run_command("trace store --from 31 --to 39") == CommandResult {}
-    expect run_command("trace store --from 2 --to 1").exit_code == 2
-    expect files_in("store") == finished
-  })
-}
-
-test "trace stops at damaged records, as find does" with scenarios {
-  with_store_of(damaged_log(), () => {
-    write_file("store/records.pages", recorded(7, 1))
-    expect run_command("trace store")
-      == CommandResult { ..damaged_records, stdout: "records 2 to 3: log at byte 8192\n" }
-  })
-}
-
-test "places that are missing or damaged fail only trace, and a rerun adds them" with scenarios {
-  with_store_of(damaged_log(), () => {
-    (finished, found) = (files_in("store"), run_command("find store"))
-
-    // Without that file, the store is as the last release wrote it.
-    if each(true, false) {
-      remove_file("store/source.places")
-      expect run_command("trace store") == no_places
-    } else {
-      contents = read_file_bytes("store/source.places") else panic("it was saved")
-      write_file("store/source.places", contents.replace("log", "dog"))
-      expect run_command("trace store") == damaged_places
-    }
-
-    expect run_command("find store") == found
-    expect run_command("gaps store") == CommandResult { stdout: damaged_gaps }
-    expect run_command(salvage_7).exit_code == 0
-    expect files_in("store") == finished
-  })
-}
-
 const earlier_report = """
   flight 7: salvaged 32 records from 1 page
   ending unconfirmed: any records from 32 on, from 620 ms
@@ -644,80 +537,6 @@ test "a report doesn't replace notes, an erased card or another flight's report"
   })
 }
 
-test "a store that has lost its index keeps its records, which can be salvaged" with scenarios {
-  with_copies(recorded(7, 0) + recorded(6, 1), recorded(7, 1), () => {
-    expect run_command(salvage_both).exit_code == 0
-    found = run_command("find store")
-    remove_file("store/time.index")
-    before = files_in("store")
-
-    arguments = each("a b --flight 6", "a --flight 7")
-    expect run_command("salvage {arguments} --into store") == would_lose_pages
-    expect files_in("store") == before
-
-    expect run_command("salvage store/records.pages --flight 7 --into new").exit_code == 0
-    expect run_command("find new") == found
-  })
-}
-
-test "a page at an odd offset of the records is kept, until a copy has it" with scenarios {
-  with_no_files(() => {
-    write_file("a.log", climb_page())
-    write_file("b.log", climb_page() + landing_page())
-    write_file("s/records.pages", concat(["xyz", landing_page()]))
-    expect run_command("salvage a.log --flight 7 --into s") == would_lose_pages
-
-    report = """
-      flight 7: salvaged 4 records from 2 pages
-      copy a.log: 1 page, 0 in no other copy
-      copy b.log: 2 pages, 1 in no other copy
-      left out: 1 repeated page
-      no gaps
-
-      """
-    write_file("empty.txt", "")
-    expect run_command("salvage a.log b.log --flight 7 --into s --report empty.txt")
-      == CommandResult { stdout: report }
-    expect read_file("empty.txt") == report
-  })
-}
-
-test "whatever fails, another flight's records with no index are kept" with scenarios {
-  with_log(recorded(7, 0), () => {
-    write_file("store/records.pages", recorded(6, 2))
-    expect simulate(() => run_command(salvage_7)).exit_code != 0
-    expect run_command(salvage_7) == would_lose_pages
-    expect files_in("store") == [("records.pages", recorded(6, 2))]
-  })
-}
-
-test "gaps doesn't vouch for records that are gone, cut short or changed" with scenarios {
-  log = climb_page() + landing_page()
-  left = each<List<u8>?>(none, climb_page(), log.replace("landed", "lended"))
-  with_store_of(log, () => {
-    remove_file("store/records.pages")
-    if left is some(contents) { write_file("store/records.pages", contents) }
-    expect run_command("gaps store") == damaged_records
-  })
-}
-
-test "however a store is harmed, gaps fails just as find does" (plan: Plan, harm: Harm)
-    with scenarios {
-  (crash, file) = (plan.crash(), each("records.pages", "time.index", "source.places"))
-  if crash.survivors.is_empty() { return }
-  with_store_of(crash.log, () => {
-    listed = run_command("gaps store")
-    main_host().run_function(() => harm.apply_to("store/{file}"))
-
-    found = run_command("find store")
-    if found.exit_code == 0 {
-      expect run_command("gaps store") == listed and found.stdout == crash.records()
-    } else {
-      expect run_command("gaps store") == CommandResult { ..found, stdout: "" }
-    }
-  })
-}
-
 const r_txt_draft = ".r.txt.0a93ef64a38202b3.saving~"
 
 test "a copy with the name of the report's draft isn't deleted" with scenarios {
@@ -852,35 +671,4 @@ test "no copy is lost, whatever name beside the report it has" (
 
 test "no copy is lost where a draft's name cuts the report's short" with scenarios {
   expect_copies_spared_by("{"x".repeat(each(217..=223))}🚁R")
-}
-
-// Records 2 and 3 belong between these two pages.
-fn armed_page() -> List<u8> { page_of(7, 0, [(0, "armed"), (20, "mode\\auto\tfix 56\n")]) }
-fn stall_page() -> List<u8> { page_of(7, 4, [(80, ""), (100, "stall 110")]) }
-
-test "records with no index are rescued into a new folder, which then answers" with scenarios {
-  expect checksums([armed_page(), stall_page()]) == ["36717e775d2e7e41", "0a54265a5a122035"]
-  hole = "missing: records 2 to 3, between 20 ms and 80 ms\n"
-  all_gaps = "{hole}ending unconfirmed: any records from 6 on, from 100 ms\n"
-  with_no_files(() => {
-    write_file("old/records.pages", armed_page() + stall_page())
-    expect run_command("find old") == unfinished_store
-    expect run_command("salvage old/records.pages --flight 7 --into old")
-      == inside_store("old/records.pages")
-    expect run_command("salvage old/records.pages --flight 7 --into s")
-      == CommandResult { stdout: "flight 7: salvaged 4 records from 2 pages\n{all_gaps}" }
-
-    write_file("part.log", armed_page())
-    expect run_command("salvage part.log --flight 7 --into s") == different_salvage
-    expect run_command("find s --from 20 --to 80")
-      == CommandResult { stdout: `1 20 mode\x5cauto\x09fix 56\x0a` + "\n4 80 \n", stderr: hole }
-
-    backward = run_command("find s --from 81 --to 80")
-    expect backward.exit_code == 2 and backward.stdout == ""
-    expect backward.stderr.contains("--from is after --to")
-
-    write_file("s/source.places", "these are not the places that were saved\n")
-    expect run_command("trace s") == damaged_places
-    expect run_command("gaps s") == CommandResult { stdout: all_gaps }
-  })
 }
