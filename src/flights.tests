@@ -1,5 +1,7 @@
 // Makes up flights with pages of every shape, and says what a salvage should find of them. The
 // model knows what became of each record, and never looks at a page's bytes or at an index.
+// scenes/varied_flights.tests compares the commands with it. scenes/uniform_flights.tests has a
+// second, simpler model, and says how the two differ.
 import codec
 import random
 import ./page { Page, Record }
