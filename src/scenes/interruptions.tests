@@ -9,7 +9,7 @@ import server/scenarios {
 import ../main { files_in, salvage_7, salvage_both, with_copies, with_log }
 import ../recorder { erased, recorded }
 import ./logs { damaged_log }
-import ./messages { damaged_places, failure, no_places, unfinished_store }
+import ./messages { failure, unfinished_store }
 
 const lookups: List<Text> = ["find store", "gaps store", "trace store"]
 

@@ -65,7 +65,6 @@ test "whatever fails, another flight's records with no index are kept" with scen
 
 // Records 2 and 3 belong between these two pages.
 fn armed_page() -> List<u8> { page_of(7, 0, [(0, "armed"), (20, "mode\\auto\tfix 56\n")]) }
-
 fn stall_page() -> List<u8> { page_of(7, 4, [(80, ""), (100, "stall 110")]) }
 
 test "records with no index are rescued into a new folder, which then answers" with scenarios {

@@ -12,7 +12,6 @@ import ./logs { climb_page, landing_page }
 import ./messages { draft_is_spared, not_a_report, not_saved }
 
 const r_txt_draft = ".r.txt.0a93ef64a38202b3.saving~"
-
 const short_report = "flight 7: salvaged 2 records from 1 page\nno gaps\n"
 
 fn short_flight() -> List<u8> {
@@ -125,7 +124,6 @@ fn expect_copies_spared_by(report: Str) {
 
 // A name is some padding, to reach the longest that a disk allows, and then a few characters.
 type NamePadding = Int where 0 <= it <= 223
-
 type NameEnding = List<Character> where 1 <= it.size <= 8
 
 table Character | text: Str {
