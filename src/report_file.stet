@@ -3,7 +3,7 @@ import io
 import system
 import ./draft
 import ./page { Flight }
-import ./source
+import ./search
 
 // A report has no byte below this, and nor does other text. Every page has one, as its closing
 // mark, and a store's index and places have one in their first few bytes.
@@ -54,7 +54,7 @@ pub fn save(path: Path, report: Str, flight: Flight, spared: [Path]) {
   claim before write(target, _, _, _) {
     target == path and every contents: List<u8> {
       if not is_missing(path) and io.holds(path.display(), contents) {
-        every offset in 0..contents.size { not page.is_intact(source.window(contents, offset)) }
+        every offset in 0..contents.size { not page.is_intact(search.window(contents, offset)) }
       }
     }
   }

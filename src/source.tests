@@ -1,4 +1,5 @@
 import system { FakeDisk }
+import xxh
 import ./recorder { Format, erased, in_format, recorded, torn }
 
 with Fs, Disk, FileInfo, FileControl = FakeDisk.new()
@@ -37,7 +38,8 @@ test "a page is found once, wherever the edge of a chunk falls" {
   found = survey_of(concat([recorded(7, 0), cut_short, last]), chunk_size)
   expect found.firsts() == [0, 4]
   expect found.unreadable_bytes == lost
-  expect digests_of(io.open("log"), chunk_size) == [xxh.xxh64(recorded(7, 0)), xxh.xxh64(last)]
+  expect search.digests_of(io.open("log"), chunk_size)
+    == [xxh.xxh64(recorded(7, 0)), xxh.xxh64(last)]
 }
 
 test "a page that lost its last byte doesn't hide the next one" {

@@ -12,7 +12,7 @@ import io
 import ./index { Entry, Index }
 import ./page { Flight, Page, Record, Time }
 import ./places { Places, SavedPlaces }
-import ./source
+import ./search
 
 const records_name = "records.pages"
 const index_name = "time.index"
@@ -161,7 +161,7 @@ fn check_pages_kept(
   claim if succeeds { are_pages_kept(folder.name_of(records_name), salvaged) }
 
   records = folder.open(records_name) catch io.Error { reason: :missing, .. } { return }
-  held = source.digests_of(records)
+  held = search.digests_of(records)
   var at_risk = Set.of(held)
   for entry in salvaged.entries {
     invariant every digest in held { at_risk.has(digest) or would_have(salvaged, digest) }
@@ -181,7 +181,7 @@ fn check_pages_kept(
 
     bytes = read_page(entry)
     if indexed_page(salvaged.flight, entry, bytes) is none { fail StoreError.log_changed }
-    for digest in source.digests_in(previous + bytes) { _ = at_risk.swap_remove(digest) }
+    for digest in search.digests_in(previous + bytes) { _ = at_risk.swap_remove(digest) }
     previous = bytes
   }
 
@@ -189,7 +189,7 @@ fn check_pages_kept(
 }
 
 spec fn are_pages_kept(name: Str, salvaged: Index) -> Bool {
-  are_records_missing() or any source.digests_of(file, _) returned digests {
+  are_records_missing() or any search.digests_of(file, _) returned digests {
     file.name == name and every digest in digests { would_have(salvaged, digest) }
   }
 }
@@ -202,7 +202,7 @@ spec fn would_have(index: Index, digest: u64) -> Bool {
         (earlier.size == 0
             or (position > 0 and index.entries[position - 1].describes(earlier, index.flight)))
           and entry.describes(later, index.flight)
-          and source.has_digest(earlier + later, digest)
+          and search.has_digest(earlier + later, digest)
       }
     }
   }
