@@ -3,6 +3,7 @@ import io
 import system
 import ./draft
 import ./page { Flight }
+import ./report_text { heading }
 import ./search
 
 // A report has no byte below this, and nor does other text. Every page has one, as its closing
@@ -173,8 +174,6 @@ fn check_replaceable(path: Path, flight: Flight) {
 fn is_other_file(start: [u8], flight: Flight) -> Bool {
   not start.is_empty() and not start.starts_with(heading(flight))
 }
-
-fn heading(flight: Flight) -> Text { "flight {flight}: salvaged " }
 
 spec fn is_written(path: Path) -> Bool {
   io.update(path) returned _ or io.save_with(path, durable: true) returned _

@@ -1,11 +1,11 @@
 // Salvages one flight from one or more copies of a log into a store.
 import io
 import system
-import ./gaps { Gaps }
 import ./index { Entry, Index }
 import ./page { Flight }
 import ./places { Places }
 import ./printable
+import ./report_text
 import ./source { Survey }
 import ./store
 
@@ -115,7 +115,7 @@ pub fn run(copies: [LogCopy], flight: Flight, store_path: Path) -> Text {
   )
   old_pages =
     store.save(store_path, salvaged, places, entry => source.read_again(logs, places.of(entry)[0]))
-  report(found, salvaged, places, old_pages)
+  report_text.of(found, salvaged, places, old_pages)
 }
 
 // One file that's named twice would seem to confirm each of its own pages.
@@ -136,58 +136,3 @@ spec fn is_in_a_copy(entry: Entry, copies: [LogCopy], flight: Flight) -> Bool {
 fn with_first_place(entry: Entry, found: Survey, places: Places) -> Text {
   "{entry.first_sequence} ({places.describe(found.first_place(entry))})"
 }
-
-fn report(found: Survey, salvaged: Index, places: Places, old_pages: Int) -> Text {
-  claim if old_pages > 0 { result.contains(" in the old format") }
-
-  records = salvaged.record_count().with_noun("record", "records")
-  var text = "flight {salvaged.flight}: salvaged {records} from {pages(salvaged.entries.size)}\n"
-  if places.names.size > 1 { text += copy_lines(places) }
-  for flight in found.other_flights.keys().sorted() {
-    text += "left out: {pages(found.other_flights[flight])} of flight {flight}\n"
-  }
-
-  repeats = found.entries.size - salvaged.entries.size
-  if repeats > 0 {
-    text += "left out: {repeats.with_noun("repeated page", "repeated pages")}\n"
-  }
-
-  if found.unreadable_bytes > 0 {
-    text += "left out: {found.unreadable_bytes.with_noun("byte", "bytes")} torn or blank\n"
-  }
-
-  if old_pages > 0 {
-    text += "warning: {pages(old_pages)} in the old format, whose checksum can miss a torn write\n"
-  }
-
-  text + recorder_warnings(places) + Gaps.of(salvaged).listing()
-}
-
-fn copy_lines(places: Places) -> Text {
-  var text = ""
-  for number, share in places.shares() {
-    text += "copy {places.name_of(number)}: {pages(share.pages)}, "
-    text += "{share.in_no_other.with_commas()} in no other copy\n"
-  }
-
-  text
-}
-
-// Another drone may have a flight with the same number. A shared page is the only sign that two
-// copies are from one recorder.
-fn recorder_warnings(places: Places) -> Text {
-  shares = places.shares()
-  if shares.count(share => share.pages > 0) < 2 { return "" }
-
-  var text = ""
-  for number, share in shares {
-    if share.pages > 0 and share.in_no_other == share.pages {
-      text += "warning: {places.name_of(number)} shares no page of this flight with another copy, "
-      text += "so check that it is from the same recorder\n"
-    }
-  }
-
-  text
-}
-
-fn pages(count: Int) -> Text { count.with_noun("page", "pages") }
