@@ -5,11 +5,12 @@ import error
 import io
 import ./gaps { Gaps }
 import ./index { Entry }
+import ./log_copy { LogCopy }
 import ./page { Flight, Record, Time }
 import ./places { Places }
 import ./printable
 import ./report_file
-import ./salvage { LogCopy }
+import ./salvage
 import ./sample
 import ./store { Store }
 

@@ -45,10 +45,8 @@ pub fn Places.of(self, entry: Entry) -> [Place] {
   @all[start..end]
 }
 
-pub fn Places.name_of(self, copy_number: Int) -> Text { printable.text(@names[copy_number]) }
-
 pub fn Places.describe(self, place: Place) -> Text {
-  "{@name_of(place.copy_number)} at byte {place.offset}"
+  "{printable.text(@names[place.copy_number])} at byte {place.offset}"
 }
 
 // How many of the flight's distinct pages a copy has, and how many of those no other copy has.

@@ -3,6 +3,7 @@ import ./gaps { Gaps }
 import ./index { Index }
 import ./page { Flight }
 import ./places { Places }
+import ./printable
 import ./source { Survey }
 
 // How every report of the flight begins. `report_file` knows an earlier report by these words, so
@@ -38,7 +39,8 @@ pub fn of(found: Survey, salvaged: Index, places: Places, old_pages: Int) -> Tex
 fn copy_lines(places: Places) -> Text {
   var text = ""
   for number, share in places.shares() {
-    text += "copy {places.name_of(number)}: {pages(share.pages)}, "
+    name = printable.text(places.names[number])
+    text += "copy {name}: {pages(share.pages)}, "
     text += "{share.in_no_other.with_commas()} in no other copy\n"
   }
 
@@ -54,7 +56,8 @@ fn recorder_warnings(places: Places) -> Text {
   var text = ""
   for number, share in shares {
     if share.pages > 0 and share.in_no_other == share.pages {
-      text += "warning: {places.name_of(number)} shares no page of this flight with another copy, "
+      name = printable.text(places.names[number])
+      text += "warning: {name} shares no page of this flight with another copy, "
       text += "so check that it is from the same recorder\n"
     }
   }

@@ -2,29 +2,20 @@
 import io
 import system
 import ./index { Entry, Index }
+import ./log_copy { LogCopy }
 import ./page { Flight }
 import ./places { Places }
-import ./printable
 import ./report_text
 import ./source { Survey }
 import ./store
 
-// A copy of the log, with its name as it was typed.
-pub data LogCopy { name: Text, path: Path }
-
 pub type SalvageError =
-  | log_inside_store(name: Text)
-  | same_file(earlier: Text, later: Text)
   | flight_not_found(other_flights: List<Flight>)
   | contradiction(earlier: Text, later: Text)
 
 SalvageError is Shown {
   fn text(self) -> LogLine {
     match self {
-      :log_inside_store(name) =>
-        "{name}: the log is inside the store's folder, so choose another folder"
-      :same_file(earlier, later) =>
-        system.unquoted_line("{escaped(earlier)} and {escaped(later)} are the same file")
       :flight_not_found([]) => "the log has no intact page of any flight"
       :flight_not_found(others) => "the log has no intact page of that flight, only of {others}"
       :contradiction(earlier, later) => system.unquoted_line(
@@ -33,8 +24,6 @@ SalvageError is Shown {
     }
   }
 }
-
-fn escaped(name: Str) -> Text { printable.text(system.raw_name_bytes(name)) }
 
 // Returns a report for the technician. Nothing is written until every copy has been surveyed.
 pub fn run(copies: [LogCopy], flight: Flight, store_path: Path) -> Text {
@@ -84,21 +73,13 @@ pub fn run(copies: [LogCopy], flight: Flight, store_path: Path) -> Text {
   // A salvage that took in any old page says so.
   claim if succeeds and store.is_old_page_added() { result.contains(" in the old format") }
 
-  var logs = List<io.File>()
-  for done, each in copies {
-    invariant logs.size == done and every i in 0..done { logs[i].name == copies[i].path.display() }
-
-    logs.push(io.open(each.path))
-    if io.is_within(each.path, store_path) { fail SalvageError.log_inside_store(each.name) }
-  }
-
-  check_distinct(copies, logs)
+  logs = log_copy.open_all(copies, store_path)
   found = source.survey_all(logs, flight)
   if found.entries.is_empty() {
     fail SalvageError.flight_not_found(found.other_flights.keys().sorted())
   }
 
-  places = Places.new(copies.map(each => system.raw_name_bytes(each.name)), found.places)
+  places = Places.new(copies.map(each => each.name_bytes()), found.places)
   prove every entry in found.entries { is_in_a_copy(entry, copies, flight) }
   salvaged = Index.of(flight, found.entries) catch pair {
     prove is_in_a_copy(pair.earlier, copies, flight)
@@ -118,21 +99,10 @@ pub fn run(copies: [LogCopy], flight: Flight, store_path: Path) -> Text {
   report_text.of(found, salvaged, places, old_pages)
 }
 
-// One file that's named twice would seem to confirm each of its own pages.
-fn check_distinct(copies: [LogCopy], logs: [io.File]) {
-  var names = Map<(Int, Int), Text>()
-  for number, log in logs {
-    (found, name) = (log.stat(), copies[number].name)
-    identity = (found.device, found.inode)
-    if names.get(identity) is some(earlier) { fail SalvageError.same_file(earlier, name) }
-    names[identity] = name
-  }
+fn with_first_place(entry: Entry, found: Survey, places: Places) -> Text {
+  "{entry.first_sequence} ({places.describe(found.first_place(entry))})"
 }
 
 spec fn is_in_a_copy(entry: Entry, copies: [LogCopy], flight: Flight) -> Bool {
   any each in copies { source.is_in_copy(entry, each.path.display(), flight) }
-}
-
-fn with_first_place(entry: Entry, found: Survey, places: Places) -> Text {
-  "{entry.first_sequence} ({places.describe(found.first_place(entry))})"
 }
