@@ -1,6 +1,12 @@
-// The library saves a file by writing a hidden draft beside it, and first removes any file that has
-// the draft's name. It doesn't give out that name, so it's worked out here, and the tests compare
-// it with the names that a salvage really uses.
+// The hidden draft that the library writes beside a file as it saves it. A save locks its draft,
+// and removes any unlocked file that has the draft's name, taking it for a killed save's.
+//
+// This module finds the draft, to tell whether a save would remove a copy of the log. It also tries
+// a lock on the draft, to learn whether the disk has locks, and holds locks on files that no save
+// may remove.
+//
+// The library gives out neither the draft's name nor the byte that it locks, so both are repeated
+// here. The tests check them against what a salvage really does.
 import file_details
 import fnv
 import io

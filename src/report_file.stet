@@ -93,7 +93,7 @@ pub fn save(path: Path, report: Str, flight: Flight, spared: [Path]) {
   }
 }
 
-// Takes turns with other salvages, unless a draft is in the way on a disk with no locks.
+// Saves in turn with other salvages, unless a draft is in the way on a disk with no locks.
 fn write(path: Path, report: Str, flight: Flight, spared: [Path]) {
   // It writes nothing but that file, once, and only succeeds once that's safely on the disk.
   claim never uses files except [files.read, Disk.lock, io.update, io.save_with]
@@ -113,27 +113,37 @@ fn write(path: Path, report: Str, flight: Flight, spared: [Path]) {
   }
 
   loop {
-    wait = match draft.locks_for(path) {
-      :present => forever
-      :unknown => brief_wait
-      :absent => break
-    }
+    match draft.locks_for(path) {
+      :absent => return save_out_of_turn(path, report, spared)
+      :present => if try_save_in_turn(path, report, flight, wait: forever) { return }
 
-    // Updates take turns, so this sees any report that another salvage has saved since.
-    var had_turn = false
-    io.update(path, wait: wait, f: had => {
-      had_turn = true
-      if had is some(contents) and is_other_file(contents, flight) { fail Obstacle.not_a_report }
-      report.bytes
-    }) catch io.Error(e) {
-      if e.reason is :busy and not had_turn { continue }  // A draft has appeared since.
-      fail e
+      // There's no draft to try a lock on. If one appears and takes the turn, the next pass can.
+      :unknown => if try_save_in_turn(path, report, flight, wait: brief_wait) { return }
     }
+  }
+}
 
-    return
+// Returns false, and saves nothing, if its turn doesn't come within `wait`.
+fn try_save_in_turn(path: Path, report: Str, flight: Flight, wait: Duration) -> Bool {
+  // A file can also be busy once the turn has come, and then trying again wouldn't help.
+  var had_turn = false
+  io.update(path, wait: wait, f: had => {
+    had_turn = true
+
+    // Another salvage may have saved its report since the file was checked.
+    if had is some(contents) and is_other_file(contents, flight) { fail Obstacle.not_a_report }
+    report.bytes
+  }) catch io.Error(e) {
+    if e.reason is :busy and not had_turn { return false }
+    fail e
   }
 
-  // This save leaves that draft alone, and numbers its own. A copy may have such a name too.
+  true
+}
+
+// Leaves the draft that's in the way alone, and writes a numbered one. A copy may have such a name
+// too, so the spared files are protected until the save is over.
+fn save_out_of_turn(path: Path, report: Str, spared: [Path]) {
   _protected = spared.map(other => draft.protect(other))
   io.save_with(path, add => add(report))
 }
