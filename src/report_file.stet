@@ -37,8 +37,12 @@ NotSaved is Shown {
   }
 }
 
-// Replaces the file whole or not at all, unless it's one of `spared`. Those must exist by now, and
-// so must their folders, since a path such as store/../a.log leads nowhere until then.
+// Replaces the file with the report, whole or not at all. Fails with `NotSaved` if the file is one
+// of `spared`, if it's neither empty nor a report of the flight, if its hidden draft would replace
+// one of `spared`, or if it can't be written.
+//
+// The spared files must exist by now, and so must their folders, since a path such as
+// store/../a.log leads nowhere until then.
 pub fn save(path: Path, report: Str, flight: Flight, spared: [Path]) {
   // It writes nothing but that file, and only succeeds once that's safely on the disk.
   claim never uses files except [files.read, write]
@@ -69,18 +73,13 @@ pub fn save(path: Path, report: Str, flight: Flight, spared: [Path]) {
     }
   }
 
+  // The technician is told of the first obstacle. Most spared files aren't text either, so the more
+  // exact reason comes first. The draft comes last, since it only matters for a file that may be
+  // replaced.
   {
-    for other in spared {
-      if io.is_same_file(path, other) { fail Obstacle.is_input_or_store }
-    }
-
-    // An update reads the whole file into memory, so a large log has to be refused first.
+    check_not_spared(path, spared)
     check_replaceable(path, flight)
-
-    for other in spared {
-      if draft.would_replace(path, other) { fail Obstacle.draft_is_input_or_store }
-    }
-
+    check_draft_not_spared(path, spared)
     write(path, report, flight, spared)
   } catch e {
     fail NotSaved {
@@ -90,6 +89,56 @@ pub fn save(path: Path, report: Str, flight: Flight, spared: [Path]) {
         io.Error(error) => :failed(error)
       },
     }
+  }
+}
+
+fn check_not_spared(path: Path, spared: [Path]) {
+  for other in spared {
+    if io.is_same_file(path, other) { fail Obstacle.is_input_or_store }
+  }
+}
+
+// Fails unless the file is missing, is empty, or is text that begins as the flight's report does.
+// A save in turn reads the whole file into memory, so a large log has to be refused here first.
+fn check_replaceable(path: Path, flight: Flight) {
+  claim never uses files except [files.read]
+  claim every contents: List<u8> {
+    if not fails io.Error and not is_missing(path) and io.holds(path.display(), contents) {
+      succeeds == (is_empty_or_report(contents, flight) and every byte in contents { byte >= 9 })
+        and (fails Obstacle.not_text) == any byte in contents { byte < 9 }
+    }
+  }
+
+  // A pipe or a device can't be replaced whole.
+  found = io.stat(path) else return
+  if found.kind is not :file | :folder { fail io.error(path, :not_file) }
+
+  var input = io.reader(path)
+  _ = input.fill(heading(flight).size)
+  is_other = is_other_file(input.buffered(), flight)
+  while input.fill(1) > 0 {
+    invariant input.name == path.display() and input.end == system.no_limit
+    invariant every contents: List<u8> {
+      if io.holds(path.display(), contents) {
+        input.position() <= contents.size and every at in 0..input.position() { contents[at] >= 9 }
+      }
+    }
+
+    if input.buffered().any(byte => byte < lowest_text_byte) { fail Obstacle.not_text }
+    input.skip(input.buffered().size)
+  }
+
+  if is_other { fail Obstacle.not_a_report }
+}
+
+// Whether a file that begins with these bytes is neither empty nor a report of the flight.
+fn is_other_file(start: [u8], flight: Flight) -> Bool {
+  not start.is_empty() and not start.starts_with(heading(flight))
+}
+
+fn check_draft_not_spared(path: Path, spared: [Path]) {
+  for other in spared {
+    if draft.would_replace(path, other) { fail Obstacle.draft_is_input_or_store }
   }
 }
 
@@ -146,43 +195,6 @@ fn try_save_in_turn(path: Path, report: Str, flight: Flight, wait: Duration) -> 
 fn save_out_of_turn(path: Path, report: Str, spared: [Path]) {
   _protected = spared.map(other => draft.protect(other))
   io.save_with(path, add => add(report))
-}
-
-// Fails unless the file is missing, is empty, or is text that begins as the flight's report does.
-fn check_replaceable(path: Path, flight: Flight) {
-  claim never uses files except [files.read]
-  claim every contents: List<u8> {
-    if not fails io.Error and not is_missing(path) and io.holds(path.display(), contents) {
-      succeeds == (is_empty_or_report(contents, flight) and every byte in contents { byte >= 9 })
-        and (fails Obstacle.not_text) == any byte in contents { byte < 9 }
-    }
-  }
-
-  // A pipe or a device can't be replaced whole.
-  found = io.stat(path) else return
-  if found.kind is not :file | :folder { fail io.error(path, :not_file) }
-
-  var input = io.reader(path)
-  _ = input.fill(heading(flight).size)
-  is_other = is_other_file(input.buffered(), flight)
-  while input.fill(1) > 0 {
-    invariant input.name == path.display() and input.end == system.no_limit
-    invariant every contents: List<u8> {
-      if io.holds(path.display(), contents) {
-        input.position() <= contents.size and every at in 0..input.position() { contents[at] >= 9 }
-      }
-    }
-
-    if input.buffered().any(byte => byte < lowest_text_byte) { fail Obstacle.not_text }
-    input.skip(input.buffered().size)
-  }
-
-  if is_other { fail Obstacle.not_a_report }
-}
-
-// Whether a file that begins with these bytes is neither empty nor a report of the flight.
-fn is_other_file(start: [u8], flight: Flight) -> Bool {
-  not start.is_empty() and not start.starts_with(heading(flight))
 }
 
 spec fn is_written(path: Path) -> Bool {

@@ -6,7 +6,7 @@ import sim
 import server/scenarios {
   CommandResult, main_host, read_file, read_file_bytes, remove_file, run_command, write_file,
 }
-import ../main { files_in, salvage_7, with_log, with_no_files }
+import ../main { files_in, salvage_7, with_files, with_log, with_no_files }
 import ../recorder { page_of, recorded }
 import ./logs { climb_page, landing_page }
 import ./messages { draft_is_spared, not_a_report, not_saved }
@@ -70,6 +70,13 @@ test "a second copy with the name of the report's draft isn't deleted" with scen
     expect run_command("salvage log {r_txt_draft} --flight 7 --into s --report r.txt")
       == not_saved("r.txt", draft_is_spared)
     expect read_file_bytes(r_txt_draft) == short_flight()
+  })
+}
+
+test "an obstacle in the report's file is named before one in its draft" with scenarios {
+  with_files([(r_txt_draft, short_flight()), ("r.txt", "notes")], () => {
+    expect run_command("salvage {r_txt_draft} --flight 7 --into s --report r.txt")
+      == not_saved("r.txt", not_a_report)
   })
 }
 
