@@ -65,6 +65,19 @@ fn indexed_page(flight: Flight, entry: Entry, bytes: [u8]) -> Page? {
   found
 }
 
+// Reads an entry's page from the log, which may have changed since it was surveyed.
+fn read_checked_page(
+  flight: Flight,
+  entry: Entry,
+  read_page: fn(Entry) -> List<u8> fails io.Error,
+) -> List<u8> {
+  claim if succeeds { entry.describes(result, flight) }
+
+  bytes = read_page(entry)
+  if indexed_page(flight, entry, bytes) is none { fail StoreError.log_changed }
+  bytes
+}
+
 fn read_index(folder: io.Folder) -> Index? {
   // An index that's damaged, or can't be read just now, is never taken for no index.
   claim if succeeds and result is none {

@@ -85,6 +85,8 @@ pub fn save(
     check_pages_kept(folder, salvaged, read_page)
   }
 
+  // An entry doesn't say which format its page has, so the old ones are counted as they're added.
+  // `save_with` passes on no result from its closure.
   var old_pages = 0
   folder.save_with(records_name, add => { old_pages = add_pages(add, salvaged, read_page) })
   folder.save(
@@ -95,6 +97,7 @@ pub fn save(
   old_pages
 }
 
+// Adds each entry's page to the records file. Returns how many are in the old format.
 fn add_pages(
   add: fn([u8]) fails io.Error,
   salvaged: Index,
@@ -106,8 +109,7 @@ fn add_pages(
 
   var old_pages = 0
   for entry in salvaged.entries {
-    bytes = read_page(entry)
-    if indexed_page(salvaged.flight, entry, bytes) is none { fail StoreError.log_changed }
+    bytes = read_checked_page(salvaged.flight, entry, read_page)
     add_page(add, bytes, salvaged.flight)
     if page.has_old_format(bytes) { old_pages += 1 }
   }

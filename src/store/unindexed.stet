@@ -29,8 +29,7 @@ fn check_pages_kept(
     invariant previous.size == 0
       or (position > 0 and salvaged.entries[position - 1].describes(previous, salvaged.flight))
 
-    bytes = read_page(entry)
-    if indexed_page(salvaged.flight, entry, bytes) is none { fail StoreError.log_changed }
+    bytes = read_checked_page(salvaged.flight, entry, read_page)
     for digest in search.digests_in(previous + bytes) { _ = at_risk.swap_remove(digest) }
     previous = bytes
   }
