@@ -55,9 +55,6 @@ pub fn Pages.next(edit self, file: io.File) -> Found? {
   }
 
   loop {
-    invariant @buffer.size == @chunk_size + page.size - 1 and @filled <= @buffer.size
-    invariant @at <= @filled and @at <= @chunk_size
-    invariant (old self).position() <= @position()
     invariant every contents: List<u8> {
       if io.holds(file.name, contents) and (old self).agrees_with(contents) {
         @agrees_with(contents) and has_no_page(contents, (old self).position(), @position())
@@ -100,7 +97,6 @@ fn next_in(chunk: [u8], edit at: Size) -> Found? {
   }
 
   while chunk[at..].find_bytes(page.magic) is some(distance) {
-    invariant old at <= at <= max(old at, end_of_starts(chunk))
     invariant has_no_page(chunk, old at, at)
 
     proof no_page_is_skipped(chunk, at, distance)

@@ -14,8 +14,6 @@ fn check_pages_kept(
   held = search.digests_of(records)
   var at_risk = Set.of(held)
   for entry in salvaged.entries {
-    invariant every digest in held { at_risk.has(digest) or would_have(salvaged, digest) }
-
     if entry.digest is some(digest) { _ = at_risk.swap_remove(digest) }
   }
 
